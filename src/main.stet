@@ -1,0 +1,53 @@
+// My Name Is Everybody: a word game that reads and prints whole lines.
+import cli
+import io
+import unicode
+import unicode/wrapping
+import ./phrase { Phrase }
+import ./words
+
+// Take a name that is also an ordinary phrase, and talk your way through a feast.
+data Options {}
+
+Options is cli.Cli
+
+const page_width = 78
+
+// Prints each line wrapped to the page, keeping its indent. A line that fits is left as it is.
+fn show(text: Str) {
+  for line in text.split('\n') {
+    if unicode.display_width(line) <= page_width {
+      Console.print(line)
+      continue
+    }
+
+    indent = line[..line.size - line.trim_start().size]
+    room = F64(page_width - indent.size)
+    for row in wrapping.at_spaces(line, room, word => F64(unicode.display_width(word))) {
+      Console.print("{indent}{row}")
+    }
+  }
+}
+
+// Returns none if the input ends first.
+fn ask_name(edit input: io.Reader) -> Phrase? {
+  loop {
+    show("What is your name?")
+    line = try input.read_line()
+    name = Phrase { words: words.split(line.utf8_lossy()) }
+    if name.is_ordinary() { return name }
+    show("No host would say that by accident.")
+  }
+}
+
+fn play() {
+  var input = io.stdin()
+  name = ask_name(edit input) else return
+  show("Welcome, {name.title()}.")
+}
+
+fn main() -> u8 {
+  _ = cli.read<Options>("everybody") catch e { return cli.report(e) }
+  play() catch e { return io.report(1, "everybody: {e}") }
+  0
+}

@@ -1,0 +1,24 @@
+// These tests play the real program on a simulated machine.
+import server/scenarios { run_command }
+
+// Plays the lines, and returns what was printed, with its wrapping undone.
+fn transcript(lines: [Str]) -> Text {
+  var printed = ""
+  scenarios.run(main, autostart: false, () => {
+    result = run_command("", input: lines.join("\n"))
+    expect result.exit_code == 0 and result.stderr == ""
+    printed = result.stdout.words().list().join(" ")
+  })
+
+  printed
+}
+
+test "the game asks again until the name is an ordinary phrase" with scenarios {
+  printed = transcript(["Bob", "ALL of you!"])
+  expect printed.count("No host would say that by accident") == 1
+  expect printed.contains("Welcome, All of You.")
+}
+
+test "the input may end before there is a name" with scenarios {
+  expect transcript([]).ends_with("What is your name?")
+}

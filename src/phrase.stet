@@ -1,0 +1,73 @@
+// Ordinary phrases for people, such as "nobody" or "the next guest". The hosts speak in them, and
+// the player's name is one.
+//
+// A phrase is recognized by its small grammatical words, so its nouns and adjectives can be any.
+import ./words { is_among }
+
+pub data Phrase { words: List<Text> }
+
+// Whom a phrase means in its ordinary sense.
+pub type Sense = no_one | someone | everyone
+
+const pronouns = "nobody everybody everyone somebody someone anybody anyone whoever you me"
+const determiners = "the a an any every each some no another my our your this that these those"
+const quantifiers = "all both most many several none one either neither whichever"
+const relatives = "who whom that whoever whichever you i we"
+const links = "of in at on with without from to for by beside behind near who whom that and or"
+const finite_verbs = "is are am was were has have gets may can will must shall should does"
+
+// For a phrase that is written in the program, in lower case.
+pub fn of(text: Str) -> Phrase { Phrase { words: text.words().map(word => Text(word)) } }
+
+// Whether a host could say these words to mean a person, and not notice that they are a name.
+pub fn Phrase.is_ordinary(self) -> Bool {
+  first = @words.first() else return false
+  last = @words[@words.size - 1]
+  needs_more = is_among(first, determiners) or is_among(first, quantifiers)
+  opens_well = is_among(first, pronouns) or (needs_more and @words.size > 1)
+  dangles = is_among(last, links) or is_among(last, "the a an my our your every is")
+  opens_well and not dangles and not @is_sentence()
+}
+
+// A verb makes a sentence of the words, unless it's in a clause such as "who is hungry".
+fn Phrase.is_sentence(self) -> Bool {
+  verb_at = @words.find_where(word => is_among(word, finite_verbs)) else return false
+  opens_clause = @words.first() is some(first) and is_among(first, "whoever whichever")
+  not opens_clause and not @words[min(1, verb_at)..verb_at].any(word => is_among(word, relatives))
+}
+
+// The word that the rest describes, such as "guest" in "the guest of honor".
+pub fn Phrase.head(self) -> Str {
+  require not @words.is_empty()
+
+  if is_among(@words[0], pronouns) { return @words[0] }
+  length = @words[1..].find_where(word => is_among(word, links)) else @words.size - 1
+  @words[length]
+}
+
+// Whether its verb is plural, as in "all of you deserve" and "you deserve".
+pub fn Phrase.is_plural(self) -> Bool {
+  first = @words.first() else return false
+  head = @head()
+  is_among(first, "all both most many several these those you")
+    or is_among(head, "some rest two three people children folk men women")
+    or (head.ends_with("s") and not ["ss", "us", "'s"].any(end => head.ends_with(end)))
+}
+
+pub fn Phrase.sense(self) -> Sense {
+  first = @words.first() else return :no_one
+  if is_among(first, "nobody no none neither not") { return :no_one }
+  if @is_plural() or is_among(first, "everybody everyone every each") { return :everyone }
+  :someone
+}
+
+// The phrase written as a name, such as "All of You".
+pub fn Phrase.title(self) -> Text {
+  var parts = List<Text>()
+  for at, word in @words {
+    stays_small = at > 0 and is_among(word, "of the a an in at to")
+    parts.push(if stays_small { word } else { words.capitalize(word) })
+  }
+
+  parts.join(" ")
+}
