@@ -19,6 +19,11 @@ fn is_word_char(char: Char) -> Bool {
 // Whether the word is in a list that is written with spaces, such as "a an the".
 pub fn is_among(word: Str, list: Str) -> Bool { list.words().any(each => each == word) }
 
+// Whether the run's words appear together and in order.
+pub fn has_run(all: [Text], run: [Text]) -> Bool {
+  any at in 0..=all.size - run.size { all[at..at + run.size] == run }
+}
+
 pub fn capitalize(text: Str) -> Text {
   var result = ""
   for char in text.chars {
@@ -34,3 +39,5 @@ expect split("Ụnụ̀ niile") == ["ụnụ̀", "niile"]
 expect split(" ?! ").is_empty()
 expect is_among("an", "a an the") and not is_among("he", "a an the")
 expect capitalize("ụnụ niile") == "Ụnụ niile"
+expect has_run(split("soup for no one"), split("no one"))
+expect not has_run(split("no soup for one"), split("no one"))
