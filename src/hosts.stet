@@ -1,0 +1,47 @@
+// The birds who give the feast, and how each of them talks.
+import ./phrase { Phrase }
+import ./sentence { Angle, Position }
+
+// `position` is where the bird likes to put the person in a sentence.
+pub table Bird | label: Str | position: Position | manner: Str {
+  eagle        | "Eagle"    | :object            | "makes speeches to the whole company"
+  hornbill     | "Hornbill" | :subject           | "begrudges everything"
+  weaver       | "Weaver"   | :subject           | "keeps an orderly line"
+  dove         | "Dove"     | :object            | "can't bear to see a guest go without"
+}
+
+// The phrase that comes to a bird by itself. The player's puzzle is to find their name in here.
+table usual_words(bird: Bird, angle: Angle) -> Str {
+  :eagle    | :owner or :spare or :merit or :duty      => "all of you"
+  :eagle    | :order or :promise                       => "the guest of honor"
+  :eagle    | :permission                              => "everybody"
+  :eagle    | :fault                                   => "someone else"
+  :hornbill | :permission or :spare or :merit          => "nobody"
+  :hornbill | :owner or :order or :promise or :duty    => "someone else"
+  :hornbill | :fault                                   => "everybody"
+  :weaver   | :owner or :order or :permission or :duty => "the next guest"
+  :weaver   | :spare or :fault                         => "whoever is hungry"
+  :weaver   | :promise                                 => "nobody"
+  :weaver   | :merit                                   => "the guest of honor"
+  :dove     | :owner or :merit                         => "everybody"
+  :dove     | :permission or :order or :spare          => "whoever is hungry"
+  :dove     | :promise                                 => "all of you"
+  :dove     | :duty or :fault                          => "nobody"
+}
+
+pub fn Bird.habit(self, angle: Angle) -> Phrase { phrase.of(usual_words(self, angle)) }
+
+test "every habit is a phrase that the player could take as a name" {
+  expect each(Bird.all).habit(each(Angle.all)).is_ordinary()
+}
+
+test "each of the spec's names can win in at least three ways" {
+  name = phrase.of(each("nobody", "the next guest", "whoever is hungry", "all of you", "everybody"))
+  winning = Angle.all.filter(angle => angle is not :duty | :fault).count(angle => {
+    Bird.all.any(bird => {
+      sentence.compose(angle, bird.position, :yam, bird.habit(angle)).fit(name) == :stands
+    })
+  })
+
+  expect winning >= 3
+}

@@ -1,0 +1,36 @@
+fn understood(line: Str) -> Question { read(words.split(line)) }
+
+test "a question has a host, an item and an angle" {
+  expect understood("Hornbill, may I have the soup?")
+    == Question { bird: :hornbill, item: :soup, angle: :permission }
+  expect understood("who is the palm wine for")
+    == Question { bird: none, item: :wine, angle: :owner }
+  expect understood("Dove, is Eagle saving the fish?").bird == :dove
+}
+
+test "each angle can be asked in several ways" {
+  (line, angle) = each(
+    ("Whose is the goat meat?", Angle.owner),
+    ("Can you tell me who gets the yam?", Angle.owner),
+    ("Am I allowed on the mat?", Angle.permission),
+    ("May I ask who may drink the wine?", Angle.permission),
+    ("Whose turn is it for the fish?", Angle.order),
+    ("Can I have the leftover soup?", Angle.spare),
+    ("Is anybody sitting on the stool?", Angle.promise),
+    ("Who has earned the throne?", Angle.merit),
+    ("Who is washing up?", Angle.duty),
+    ("Who took the honey?", Angle.fault),
+  )
+  expect understood(line).angle == angle
+}
+
+test "the game's own wording of a question is understood the same way" {
+  (item, angle) = (each(Item.all.filter(item => item.is_prize())), each(Angle.all[..6]))
+  expect understood(sentence.fill(angle.asks, item)) == Question { bird: none, item, angle }
+}
+
+test "an unclear question says what it lacks" {
+  expect understood("Eagle, how are you?") fails :no_item
+  expect understood("Who gets the soup and the yam?") fails :several_items(:yam, :soup)
+  expect understood("Nice soup!") fails :no_angle(:soup)
+}
