@@ -3,7 +3,10 @@ import cli
 import io
 import unicode
 import unicode/wrapping
+import ./game { Game }
+import ./narration
 import ./phrase { Phrase }
+import ./question
 import ./words
 
 // Take a name that is also an ordinary phrase, and talk your way through a feast.
@@ -40,10 +43,25 @@ fn ask_name(edit input: io.Reader) -> Phrase? {
   }
 }
 
+fn respond(edit state: Game, said: [Text]) -> Text {
+  narration.exchange(state.ask(question.read(said))) catch e {
+    match e {
+      question.Unclear(reason) => narration.unclear(reason)
+      game.Refusal(reason) => narration.refusal(reason)
+    }
+  }
+}
+
 fn play() {
   var input = io.stdin()
   name = ask_name(edit input) else return
   show("Welcome, {name.title()}.")
+  var state = Game.new(name)
+  while not state.is_over() {
+    show("\n{narration.status(state)}")
+    line = input.read_line() else break
+    show(respond(edit state, words.split(line.utf8_lossy())))
+  }
 }
 
 fn main() -> u8 {

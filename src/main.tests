@@ -22,3 +22,12 @@ test "the game asks again until the name is an ordinary phrase" with scenarios {
 test "the input may end before there is a name" with scenarios {
   expect transcript([]).ends_with("What is your name?")
 }
+
+test "a reply is read both ways, and a dish is won only once" with scenarios {
+  printed = transcript(["Nobody", "Hornbill, may I have the soup?", "Who deserves the soup?"])
+  expect printed.contains("Nobody may eat the pepper soup before the toast.")
+  expect printed.contains("As meant: No guest is to eat the pepper soup.")
+  expect printed.contains("As named: TORTOISE may eat the pepper soup before the toast.")
+  expect printed.contains("You take the pepper soup: 5 portions.")
+  expect printed.ends_with("none is awarded twice. [11 turns left]")
+}

@@ -1,0 +1,92 @@
+// Tells the player what has happened. A line feed separates paragraphs, which main wraps.
+import ./feast { Item }
+import ./game { Exchange, Game, Refusal }
+import ./question { Unclear }
+import ./reading { Reading }
+import ./sentence
+import ./words
+
+pub fn exchange(heard: Exchange) -> Text {
+  host = heard.bird.label
+  speech = heard.readings.map(each => each.sentence.text()).join(" ")
+  var lines: List<Text> = [
+    "You ask {host} {sentence.fill(heard.asked.angle.asks, heard.asked.item)}.",
+    "{host}: \"{speech}\"",
+  ]
+
+  for each in heard.readings {
+    lines.push("  As meant: {as_meant(each)}")
+    lines.push("  As named: {as_named(each)}")
+    lines.push("  > {outcome(each)}")
+  }
+
+  lines.join("\n")
+}
+
+fn as_meant(heard: Reading) -> Text {
+  item = heard.sentence.item
+  who = match heard.sentence.who.sense() {
+    :no_one => "No guest"
+    :someone => "One of the guests"
+    :everyone => "Every guest"
+  }
+
+  match item.kind {
+    :dish | :seat => "{who} is to {item.verb} {item.label}."
+    :chore => "{who} is to {item.label}."
+    :mishap => "{who} is at fault for {item.label}."
+  }
+}
+
+fn as_named(heard: Reading) -> Text {
+  match heard.fit {
+    :stands => heard.sentence.substituted()
+    :wrong_number => "\"{heard.sentence.substituted()}\" No: a name can't take a plural verb."
+    :inside_phrase => "Your name is only part of a longer phrase, where a name can't stand."
+    :elsewhere => "The words of your name are there, but they don't say who."
+    :absent => "The same. Your name isn't in it."
+  }
+}
+
+fn outcome(heard: Reading) -> Text {
+  item = heard.sentence.item
+  if heard.fit == :stands { return won(item, heard.portions) }
+  if heard.portions == 0 { return "Nothing changes hands." }
+  match item.kind {
+    :dish => "The birds are quicker than you, and a portion of {item.label} is gone."
+    :seat => "A bird flutters down onto {item.label}, and stays there."
+    :chore => "The birds see to it."
+    :mishap => "The birds shuffle their feet, and the matter is closed."
+  }
+}
+
+fn won(item: Item, portions: Int) -> Text {
+  match item.kind {
+    :dish => "\"That's me!\" You take {item.label}: {portions.with_noun("portion", "portions")}."
+    :seat => "\"That's me!\" You spread yourself over {item.label}."
+    :chore => "Every head turns to you. You now have to {item.label}."
+    :mishap => "Every head turns to you. You are blamed for {item.label}."
+  }
+}
+
+pub fn status(state: Game) -> Text { "[{state.turns_left.with_noun("turn", "turns")} left]" }
+
+pub fn refusal(reason: Refusal) -> Text {
+  match reason {
+    :already_settled(item) => match item.kind {
+      :dish => "Every portion of {item.label} has been awarded, and none is awarded twice."
+      :seat => "{words.capitalize(item.label)} is already taken."
+      :chore => "It's already settled who will {item.label}."
+      :mishap => "The blame for {item.label} has already been laid."
+    }
+  }
+}
+
+pub fn unclear(reason: Unclear) -> Text {
+  match reason {
+    :no_item => "The hosts only talk about the feast. Try \"Dove, who is the yam for?\""
+    :several_items(first, second) => "One thing at a time: {first.name} or {second.name}?"
+    :no_angle(item) => "What about {item.label}? You can ask who it's for, who may have it, who "
+      + "is next for it, who deserves it, whether it's taken, or whether any is left."
+  }
+}
