@@ -3,6 +3,7 @@ import cli
 import io
 import unicode
 import unicode/wrapping
+import ./deal
 import ./game { Game }
 import ./narration
 import ./phrase { Phrase }
@@ -10,9 +11,11 @@ import ./question
 import ./words
 
 // Take a name that is also an ordinary phrase, and talk your way through a feast.
-data Options {}
+data Options {
+  seed: Int?,  // play the same feast again
+}
 
-Options is cli.Cli
+Options is cli.Cli { seed as "--seed N" }
 
 const page_width = 78
 
@@ -52,11 +55,11 @@ fn respond(edit state: Game, said: [Text]) -> Text {
   }
 }
 
-fn play() {
+fn play(seed: Int) {
   var input = io.stdin()
   name = ask_name(edit input) else return
   show("Welcome, {name.title()}.")
-  var state = Game.new(name)
+  var state = Game.new(name, deal.from_seed(seed))
   while not state.is_over() {
     show("\n{narration.status(state)}")
     line = input.read_line() else break
@@ -65,7 +68,8 @@ fn play() {
 }
 
 fn main() -> u8 {
-  _ = cli.read<Options>("everybody") catch e { return cli.report(e) }
-  play() catch e { return io.report(1, "everybody: {e}") }
+  options = cli.read<Options>("everybody") catch e { return cli.report(e) }
+  seed = options.seed else Random.below(10_000)
+  play(seed) catch e { return io.report(1, "everybody: {e}") }
   0
 }

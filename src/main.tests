@@ -5,7 +5,7 @@ import server/scenarios { run_command }
 fn transcript(lines: [Str]) -> Text {
   var printed = ""
   scenarios.run(main, autostart: false, () => {
-    result = run_command("", input: lines.join("\n"))
+    result = run_command("--seed 1", input: lines.join("\n"))
     expect result.exit_code == 0 and result.stderr == ""
     printed = result.stdout.words().list().join(" ")
   })

@@ -24,12 +24,9 @@ const cues: List<(Angle, Text)> = [
 
 pub fn read(said: [Text]) -> Question {
   item = item_in(said)
-  angle: Angle = match item.kind {
-    :chore => :duty
-    :mishap => :fault
-    :dish | :seat => angle_in(without_courtesy(said)) else fail Unclear.no_angle(item)
-  }
-
+  angle = sentence.burden_angle(item)
+    else angle_in(without_courtesy(said))
+    else fail Unclear.no_angle(item)
   Question { bird: bird_in(said), item, angle }
 }
 

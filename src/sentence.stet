@@ -17,6 +17,15 @@ pub table Angle | asks: Str                     | as_subject: Str               
   fault         | "who is to blame for ITEM"    | "WHO must answer for ITEM"                | "i blame WHO for ITEM"
 }
 
+// There is only one way to speak of a burden. Returns none for a prize.
+pub fn burden_angle(item: Item) -> Angle? {
+  match item.kind {
+    :chore => :duty
+    :mishap => :fault
+    :dish | :seat => none
+  }
+}
+
 pub type Position = subject | object
 
 // A sentence that gives `item` to `who`. Its words are `before`, then `who`, then `after`.
