@@ -1,10 +1,13 @@
 // What differs from one feast to the next.
 import random
 import ./feast { Item }
+import ./hosts { Bird }
 
 pub data Deal {
   // A host who speaks of one of these prizes goes on to speak of its burden.
   burdens: Map<Item, Item>,
+  // The dish that each bird would most hate to lose.
+  favorites: Map<Bird, Item>,
 }
 
 pub fn from_seed(seed: Int) -> Deal {
@@ -12,7 +15,10 @@ pub fn from_seed(seed: Int) -> Deal {
   rng.shuffle(edit prizes)
   var burdens = Map<Item, Item>()
   for at, burden in Item.all.filter(item => not item.is_prize()) { burdens[prizes[at]] = burden }
-  Deal { burdens }
+
+  var dishes = Item.all.filter(item => item.kind == :dish)
+  rng.shuffle(edit dishes)
+  Deal { burdens, favorites: Map.of(Bird.all, bird => (bird, dishes[Int(bird)])) }
 }
 
 test "every burden comes with its own prize" (seed: Int) {
@@ -20,4 +26,9 @@ test "every burden comes with its own prize" (seed: Int) {
   expect dealt == from_seed(seed)
   expect dealt.burdens.values() == [:pots, :water, :floor, :calabash, :honey]
   expect dealt.burdens.keys().all(item => item.is_prize())
+}
+
+test "every bird has its own favorite dish" (seed: Int) {
+  favorites = from_seed(seed).favorites.values()
+  expect Set.of(favorites).size == Bird.all.size and favorites.all(item => item.kind == :dish)
 }

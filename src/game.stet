@@ -1,11 +1,13 @@
 // The state of a game, and the moves that change it. Nothing here reads or prints.
 import ./deal { Deal }
 import ./feast { Feast, Item }
+import ./flock { Flock }
 import ./hosts { Bird }
 import ./phrase { Phrase }
 import ./question { Question }
 import ./reading { Reading }
-import ./sentence { Sentence }
+import ./rephrasing
+import ./sentence { Angle, Sentence }
 
 pub const turns = 12
 
@@ -13,6 +15,9 @@ pub type Game {
   pub readonly name: Phrase,
   pub readonly deal: Deal,
   pub readonly feast: Feast = Feast.new(),
+  pub readonly flock: Flock = Flock.new(),
+  // The angles that have won a prize. Every bird heard, and none falls for one twice.
+  pub readonly spent_angles: List<Angle> = [],
   pub readonly turns_left: Size = turns,
   // The host who answers a question that names none.
   addressed: Bird = :eagle,
@@ -22,7 +27,7 @@ pub type Game {
 pub type Refusal = already_settled(Item)
 
 // A question, and all that came of it.
-pub data Exchange { bird: Bird, asked: Question, readings: List<Reading> }
+pub data Exchange { bird: Bird, asked: Question, is_careful: Bool, readings: List<Reading> }
 
 pub fn Game.new(name: Phrase, dealt: Deal) -> Game { Game { name, deal: dealt } }
 
@@ -33,22 +38,53 @@ pub fn Game.ask(edit self, asked: Question) -> Exchange {
 
   if @feast.left(asked.item) == 0 { fail Refusal.already_settled(asked.item) }
   bird = asked.bird else @addressed
-  readings = @reply(bird, asked).map(said => reading.settle(edit @feast, said, @name))
+  is_careful = asked.item.is_prize() and @is_on_guard(bird, asked.angle)
+  readings = @reply(bird, asked, is_careful).map(said => reading.settle(edit @feast, said, @name))
+  for listener in Bird.all {
+    @flock.alarm(listener, readings.sum(heard => @alarm_at(heard, listener, speaker: bird)))
+  }
+
+  if asked.item.is_prize() and readings[0].fit == :stands { @spent_angles.push(asked.angle) }
   @addressed = bird
   @turns_left -= 1
-  Exchange { bird, asked, readings }
+  Exchange { bird, asked, is_careful, readings }
+}
+
+pub fn Game.is_on_guard(self, bird: Bird, angle: Angle) -> Bool {
+  @flock.of(bird).mood() != :trusting or @spent_angles.has(angle)
 }
 
 // The answer, and then a sentence that hands the same person any burden that comes with it.
-fn Game.reply(self, bird: Bird, asked: Question) -> List<Sentence> {
+fn Game.reply(self, bird: Bird, asked: Question, is_careful: Bool) -> List<Sentence> {
   who = bird.habit(asked.angle)
-  var reply: List<Sentence> = [sentence.compose(asked.angle, bird.position, asked.item, who)]
-  if @burden_with(asked.item) is some(burden) {
-    angle = sentence.burden_angle(burden) else panic("only chores and mishaps are dealt as burdens")
-    reply.push(sentence.compose(angle, bird.position, burden, who))
+  if not asked.item.is_prize() { return [@speak_of_burden(bird, asked.item, who)] }
+
+  var answer = sentence.compose(asked.angle, bird.position, asked.item, who)
+  if is_careful {
+    answer = rephrasing.rephrase(answer, @name, bird, @flock.of(bird).mood())
   }
 
-  reply
+  burden = @burden_with(asked.item) else return [answer]
+  [answer, @speak_of_burden(bird, burden, who)]
+}
+
+// No bird takes care to spare Tortoise a burden, and a suspicious one names him on purpose.
+fn Game.speak_of_burden(self, bird: Bird, burden: Item, who: Phrase) -> Sentence {
+  angle = sentence.burden_angle(burden) else panic("only chores and mishaps are burdens")
+  if @flock.of(bird).mood() == :suspicious {
+    return sentence.compose(angle, :object, burden, @name)
+  }
+
+  sentence.compose(angle, bird.position, burden, who)
+}
+
+// How much warier a bird grows when it hears this.
+fn Game.alarm_at(self, heard: Reading, listener: Bird, speaker: Bird) -> Int {
+  item = heard.sentence.item
+  if heard.fit != :stands or item.kind == :chore { return 0 }
+  embarrassment = if item.is_prize() and listener == speaker { 1 } else { 0 }
+  loss = if @deal.favorites.get(listener) == item { 2 } else { 0 }
+  1 + embarrassment + loss
 }
 
 // The burden that comes with a prize, until someone has been given it.

@@ -1,9 +1,9 @@
 import ./words
 
-// The goat meat comes with a chore, and the wine with blame.
+// The goat meat comes with a chore, and the wine with blame. Dove loves the fish.
 fn named(name: Str) -> Game {
   burdens = Map<Item, Item>.of_pairs([(:goat, :pots), (:wine, :calabash)])
-  Game.new(phrase.of(name), Deal { burdens })
+  Game.new(phrase.of(name), Deal { burdens, favorites: Map.of_pairs([(Bird.dove, Item.fish)]) })
 }
 
 // Asks a question, and returns the host's words.
@@ -46,4 +46,38 @@ test "a burden that went to no one is still there" {
   expect state.hear("Dove, who will wash the pots?") == "I expect nobody to wash the pots."
   expect state.hear("Who gets the goat?").ends_with("I expect everybody to wash the pots.")
   expect state.feast.won(:pots) == 1
+}
+
+fn Game.wariness(self) -> List<Int> { Bird.all.map(bird => Int(@flock.of(bird).wariness)) }
+
+test "a win alarms every bird, and most of all the speaker and the bird who loves the dish" {
+  var state = named("nobody")
+  _ = state.hear("Hornbill, may I have the fish?")
+  expect state.wariness() == [1, 2, 1, 3]
+  _ = state.hear("Dove, who took the honey?")
+  expect state.wariness() == [2, 3, 2, 4]
+}
+
+test "no bird falls for the same angle twice, but the chore still lands" {
+  var state = named("whoever is hungry")
+  _ = state.hear("Dove, is there any yam left?")
+  expect state.hear("Weaver, is there any goat left?")
+    == "Whoever is hungry and can build a nest can have the goat meat if it is going spare. "
+      + "Whoever is hungry has to wash the pots."
+  expect state.feast.won(:goat) == 0 and state.feast.won(:pots) == 1
+}
+
+test "a wary bird rephrases even a new angle" {
+  var state = named("nobody")
+  state.flock.alarm(:hornbill, flock.wary_at)
+  expect state.hear("Hornbill, who deserves the mat?") == "Nobody at all deserves the shady mat."
+  expect state.feast.won(:mat) == 0
+}
+
+test "a suspicious bird names Tortoise for a burden on purpose" {
+  var state = named("all of you")
+  state.flock.alarm(:hornbill, flock.suspicious_at)
+  expect state.hear("Hornbill, who gets the wine?")
+    == "Someone else gets the palm wine. I blame all of you for the cracked calabash."
+  expect state.feast.won(:calabash) == 1
 }

@@ -29,5 +29,5 @@ test "a reply is read both ways, and a dish is won only once" with scenarios {
   expect printed.contains("As meant: No guest is to eat the pepper soup.")
   expect printed.contains("As named: TORTOISE may eat the pepper soup before the toast.")
   expect printed.contains("You take the pepper soup: 5 portions.")
-  expect printed.ends_with("none is awarded twice. [11 turns left]")
+  expect printed.contains("none is awarded twice. [11 turns |")
 }

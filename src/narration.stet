@@ -1,5 +1,6 @@
 // Tells the player what has happened. A line feed separates paragraphs, which main wraps.
 import ./feast { Item }
+import ./hosts { Bird }
 import ./game { Exchange, Game, Refusal }
 import ./question { Unclear }
 import ./reading { Reading }
@@ -11,7 +12,7 @@ pub fn exchange(heard: Exchange) -> Text {
   speech = heard.readings.map(each => each.sentence.text()).join(" ")
   var lines: List<Text> = [
     "You ask {host} {sentence.fill(heard.asked.angle.asks, heard.asked.item)}.",
-    "{host}: \"{speech}\"",
+    "{host}{if heard.is_careful { ", picking each word with care" } else { "" }}: \"{speech}\"",
   ]
 
   for each in heard.readings {
@@ -69,7 +70,20 @@ fn won(item: Item, portions: Int) -> Text {
   }
 }
 
-pub fn status(state: Game) -> Text { "[{state.turns_left.with_noun("turn", "turns")} left]" }
+pub fn status(state: Game) -> Text {
+  birds = Bird.all.map(bird => {
+    attitude = state.flock.of(bird)
+    mark = match attitude.mood() {
+      :trusting => ""
+      :wary => "?"
+      :suspicious => "!"
+    }
+
+    "{bird.label} {attitude.wariness}{mark}"
+  })
+
+  "[{state.turns_left.with_noun("turn", "turns")} | {birds.join(", ")}]"
+}
 
 pub fn refusal(reason: Refusal) -> Text {
   match reason {

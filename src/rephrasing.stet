@@ -1,0 +1,42 @@
+// How a bird on its guard keeps Tortoise's name out of a sentence.
+import ./flock { Mood }
+import ./hosts { Bird }
+import ./phrase { Phrase, Sense }
+import ./sentence { Sentence }
+import ./words
+
+// What a bird adds to a phrase. It suits a singular or a plural.
+table qualifier(bird: Bird) -> Str {
+  :eagle    => "can truly fly"
+  :hornbill => "brought no shell"
+  :weaver   => "can build a nest"
+  :dove     => "can sing"
+}
+
+// All of these are singular, like the name that they replace, so the verb still agrees.
+table other_words(sense: Sense) -> Str {
+  :no_one   => "no living creature"
+  :someone  => "a certain bird"
+  :everyone => "every feathered guest"
+}
+
+// A suspicious bird avoids the words of the name. Any other keeps them, and adds more.
+pub fn rephrase(said: Sentence, name: Phrase, bird: Bird, mood: Mood) -> Sentence {
+  claim not sentence.name_stands(result, name)
+  claim result.item == said.item
+
+  if said.fit(name) != :stands { return said }
+  other = phrase.of(other_words(said.who.sense()))
+  if mood == :suspicious and other != name { return Sentence { ..said, who: other } }
+  Sentence { ..said, who: qualified(said.who, bird) }
+}
+
+// Each of these endings narrows the phrase, which is something that can't be done to a name.
+fn qualified(who: Phrase, bird: Bird) -> Phrase {
+  claim result.words.size > who.words.size
+
+  if who.sense() == :no_one { return Phrase { words: who.words + ["at", "all"] } }
+  is_clause = who.words.first() is some(first) and words.is_among(first, "whoever whichever")
+  link: Text = if is_clause { "and" } else { "that" }
+  Phrase { words: who.words + [link] + phrase.of(qualifier(bird)).words }
+}
