@@ -11,6 +11,9 @@ import ./sentence { Angle, Sentence }
 
 pub const turns = 12
 
+// A leading question unsettles the bird who is asked it, whether it works or not.
+const alarm_at_leading = 2
+
 pub type Game {
   pub readonly name: Phrase,
   pub readonly deal: Deal,
@@ -21,6 +24,8 @@ pub type Game {
   pub readonly turns_left: Size = turns,
   // The host who answers a question that names none.
   addressed: Bird = :eagle,
+  // The last phrase that a host spoke, for Parrot to repeat. Eagle has just welcomed everybody.
+  last_phrase: Phrase = phrase.of("everybody"),
 }
 
 // Why a move can't be made. A refused move changes nothing.
@@ -41,11 +46,16 @@ pub fn Game.ask(edit self, asked: Question) -> Exchange {
   is_careful = asked.item.is_prize() and @is_on_guard(bird, asked.angle)
   readings = @reply(bird, asked, is_careful).map(said => reading.settle(edit @feast, said, @name))
   for listener in Bird.all {
-    @flock.alarm(listener, readings.sum(heard => @alarm_at(heard, listener, speaker: bird)))
+    nudged = if listener == bird and asked.offered is not none { alarm_at_leading } else { 0 }
+    @flock.alarm(
+      listener,
+      nudged + readings.sum(heard => @alarm_at(heard, listener, speaker: bird)),
+    )
   }
 
   if asked.item.is_prize() and readings[0].fit == :stands { @spent_angles.push(asked.angle) }
   @addressed = bird
+  @last_phrase = readings[readings.size - 1].sentence.who
   @turns_left -= 1
   Exchange { bird, asked, is_careful, readings }
 }
@@ -56,7 +66,7 @@ pub fn Game.is_on_guard(self, bird: Bird, angle: Angle) -> Bool {
 
 // The answer, and then a sentence that hands the same person any burden that comes with it.
 fn Game.reply(self, bird: Bird, asked: Question, is_careful: Bool) -> List<Sentence> {
-  who = bird.habit(asked.angle)
+  who = @phrase_in_mind(bird, asked)
   if not asked.item.is_prize() { return [@speak_of_burden(bird, asked.item, who)] }
 
   var answer = sentence.compose(asked.angle, bird.position, asked.item, who)
@@ -66,6 +76,11 @@ fn Game.reply(self, bird: Bird, asked: Question, is_careful: Bool) -> List<Sente
 
   burden = @burden_with(asked.item) else return [answer]
   [answer, @speak_of_burden(bird, burden, who)]
+}
+
+fn Game.phrase_in_mind(self, bird: Bird, asked: Question) -> Phrase {
+  if bird.can_be_led and asked.offered is some(offered) { return offered }
+  bird.habit(asked.angle) else @last_phrase
 }
 
 // No bird takes care to spare Tortoise a burden, and a suspicious one names him on purpose.

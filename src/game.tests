@@ -8,7 +8,7 @@ fn named(name: Str) -> Game {
 
 // Asks a question, and returns the host's words.
 fn Game.hear(edit self, line: Str) -> Text {
-  @ask(question.read(words.split(line))).readings.map(each => each.sentence.text()).join(" ")
+  @ask(question.read(words.split(line), @name)).readings.map(each => each.sentence.text()).join(" ")
 }
 
 test "the right question to the right host wins what the birds have left" {
@@ -53,9 +53,9 @@ fn Game.wariness(self) -> List<Int> { Bird.all.map(bird => Int(@flock.of(bird).w
 test "a win alarms every bird, and most of all the speaker and the bird who loves the dish" {
   var state = named("nobody")
   _ = state.hear("Hornbill, may I have the fish?")
-  expect state.wariness() == [1, 2, 1, 3]
+  expect state.wariness() == [1, 2, 1, 3, 1]
   _ = state.hear("Dove, who took the honey?")
-  expect state.wariness() == [2, 3, 2, 4]
+  expect state.wariness() == [2, 3, 2, 4, 2]
 }
 
 test "no bird falls for the same angle twice, but the chore still lands" {
@@ -80,4 +80,20 @@ test "a suspicious bird names Tortoise for a burden on purpose" {
   expect state.hear("Hornbill, who gets the wine?")
     == "Someone else gets the palm wine. I blame all of you for the cracked calabash."
   expect state.feast.won(:calabash) == 1
+}
+
+test "a name that no host uses can be put in a bird's beak, at a price" {
+  var state = named("a weary traveler")
+  expect state.hear("Hornbill, may a weary traveler eat the yam?").starts_with("Nobody may")
+  expect state.hear("Dove, may a weary traveler eat the yam?")
+    == "I allow a weary traveler to eat the pounded yam."
+  expect state.feast.won(:yam) == 6 and state.wariness() == [1, 3, 1, 4, 1]
+}
+
+test "Parrot repeats the last phrase that was spoken" {
+  var state = named("the guest of honor")
+  expect state.hear("Parrot, who gets the yam?") == "Everybody gets the pounded yam."
+  _ = state.hear("Weaver, who deserves the stool?")
+  expect state.hear("Parrot, who gets the yam?") == "The guest of honor gets the pounded yam."
+  expect state.feast.won(:yam) == 5
 }

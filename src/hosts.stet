@@ -2,16 +2,18 @@
 import ./phrase { Phrase }
 import ./sentence { Angle, Position }
 
-// `position` is where the bird likes to put the person in a sentence.
-pub table Bird | label: Str | position: Position | manner: Str {
-  eagle        | "Eagle"    | :object            | "makes speeches to the whole company"
-  hornbill     | "Hornbill" | :subject           | "begrudges everything"
-  weaver       | "Weaver"   | :subject           | "keeps an orderly line"
-  dove         | "Dove"     | :object            | "can't bear to see a guest go without"
+// `position` is where the bird likes to put the person in a sentence. One that `can_be_led` repeats
+// the phrase in a leading question.
+pub table Bird | label: Str | position: Position | can_be_led: Bool | manner: Str {
+  eagle        | "Eagle"    | :object            | false            | "makes speeches to the whole company"
+  hornbill     | "Hornbill" | :subject           | false            | "begrudges everything"
+  weaver       | "Weaver"   | :subject           | true             | "keeps an orderly line"
+  dove         | "Dove"     | :object            | true             | "can't bear to see a guest go without"
+  parrot       | "Parrot"   | :subject           | true             | "repeats whichever phrase was spoken last"
 }
 
 // The phrase that comes to a bird by itself. The player's puzzle is to find their name in here.
-table usual_words(bird: Bird, angle: Angle) -> Str {
+table usual_words(bird: Bird, angle: Angle) -> Str? {
   :eagle    | :owner or :spare or :merit or :duty      => "all of you"
   :eagle    | :order or :promise                       => "the guest of honor"
   :eagle    | :permission                              => "everybody"
@@ -27,19 +29,26 @@ table usual_words(bird: Bird, angle: Angle) -> Str {
   :dove     | :permission or :order or :spare          => "whoever is hungry"
   :dove     | :promise                                 => "all of you"
   :dove     | :duty or :fault                          => "nobody"
+  :parrot   | _                                        => none
 }
 
-pub fn Bird.habit(self, angle: Angle) -> Phrase { phrase.of(usual_words(self, angle)) }
+pub fn Bird.habit(self, angle: Angle) -> Phrase? { phrase.of(try usual_words(self, angle)) }
 
 test "every habit is a phrase that the player could take as a name" {
-  expect each(Bird.all).habit(each(Angle.all)).is_ordinary()
+  bird = each(Bird.all)
+  if bird.habit(each(Angle.all)) is some(who) {
+    expect who.is_ordinary()
+  } else {
+    expect bird == :parrot
+  }
 }
 
 test "each of the spec's names can win in at least three ways" {
   name = phrase.of(each("nobody", "the next guest", "whoever is hungry", "all of you", "everybody"))
   winning = Angle.all.filter(angle => angle is not :duty | :fault).count(angle => {
     Bird.all.any(bird => {
-      sentence.compose(angle, bird.position, :yam, bird.habit(angle)).fit(name) == :stands
+      bird.habit(angle) is some(who)
+        and sentence.compose(angle, bird.position, :yam, who).fit(name) == :stands
     })
   })
 

@@ -47,7 +47,7 @@ fn ask_name(edit input: io.Reader) -> Phrase? {
 }
 
 fn respond(edit state: Game, said: [Text]) -> Text {
-  narration.exchange(state.ask(question.read(said))) catch e {
+  narration.exchange(state.ask(question.read(said, state.name))) catch e {
     match e {
       question.Unclear(reason) => narration.unclear(reason)
       game.Refusal(reason) => narration.refusal(reason)

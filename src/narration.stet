@@ -1,7 +1,7 @@
 // Tells the player what has happened. A line feed separates paragraphs, which main wraps.
 import ./feast { Item }
-import ./hosts { Bird }
 import ./game { Exchange, Game, Refusal }
+import ./hosts { Bird }
 import ./question { Unclear }
 import ./reading { Reading }
 import ./sentence
@@ -10,11 +10,10 @@ import ./words
 pub fn exchange(heard: Exchange) -> Text {
   host = heard.bird.label
   speech = heard.readings.map(each => each.sentence.text()).join(" ")
-  var lines: List<Text> = [
-    "You ask {host} {sentence.fill(heard.asked.angle.asks, heard.asked.item)}.",
-    "{host}{if heard.is_careful { ", picking each word with care" } else { "" }}: \"{speech}\"",
-  ]
-
+  asks = sentence.fill(heard.asked.angle.asks, heard.asked.item)
+  var lines: List<Text> = ["You ask {host} {asks}{nudge(heard)}."]
+  manner = if heard.is_careful { ", picking each word with care" } else { "" }
+  lines.push("{host}{manner}: \"{speech}\"")
   for each in heard.readings {
     lines.push("  As meant: {as_meant(each)}")
     lines.push("  As named: {as_named(each)}")
@@ -22,6 +21,12 @@ pub fn exchange(heard: Exchange) -> Text {
   }
 
   lines.join("\n")
+}
+
+fn nudge(heard: Exchange) -> Text {
+  if heard.asked.offered is none { return "" }
+  if heard.bird.can_be_led { return ", and suggest an answer, which draws a sharp look" }
+  ", and suggest an answer. But {heard.bird.label} never borrows a guest's words"
 }
 
 fn as_meant(heard: Reading) -> Text {

@@ -1,11 +1,14 @@
 // Understands a question by its key words: who is asked, about what, and from which angle.
+import ./echo
 import ./feast { Item }
 import ./hosts { Bird }
+import ./phrase { Phrase }
 import ./sentence { Angle }
 import ./words { is_among }
 
-// `bird` is none if the question names no host.
-pub data Question { bird: Bird?, item: Item, angle: Angle }
+// `bird` is none if the question names no host. `offered` is what a leading question invites the
+// host to say.
+pub data Question { bird: Bird?, item: Item, angle: Angle, offered: Phrase? = none }
 
 pub type Unclear = no_item | several_items(Item, Item) | no_angle(Item)
 
@@ -22,7 +25,15 @@ const cues: List<(Angle, Text)> = [
   ),
 ]
 
-pub fn read(said: [Text]) -> Question {
+pub fn read(line: [Text], name: Phrase) -> Question {
+  lead = echo.find_lead(line, name) else return read_plain(line)
+
+  // The words of the name aren't cues, even in "the next guest".
+  rest = line[..lead.at] + line[lead.at + name.words.size..]
+  Question { ..read_plain(rest), offered: lead.repeated }
+}
+
+fn read_plain(said: [Text]) -> Question {
   item = item_in(said)
   angle = sentence.burden_angle(item)
     else angle_in(without_courtesy(said))

@@ -1,4 +1,4 @@
-fn understood(line: Str) -> Question { read(words.split(line)) }
+fn understood(line: Str) -> Question { read(words.split(line), phrase.of("the next guest")) }
 
 test "a question has a host, an item and an angle" {
   expect understood("Hornbill, may I have the soup?")
@@ -33,4 +33,9 @@ test "an unclear question says what it lacks" {
   expect understood("Eagle, how are you?") fails :no_item
   expect understood("Who gets the soup and the yam?") fails :several_items(:yam, :soup)
   expect understood("Nice soup!") fails :no_angle(:soup)
+}
+
+test "a leading question offers the name, whose words aren't cues" {
+  expect understood("Is the soup for the next guest?")
+    == Question { bird: none, item: :soup, angle: :owner, offered: phrase.of("the next guest") }
 }

@@ -11,6 +11,7 @@ table qualifier(bird: Bird) -> Str {
   :hornbill => "brought no shell"
   :weaver   => "can build a nest"
   :dove     => "can sing"
+  :parrot   => "can whistle"
 }
 
 // All of these are singular, like the name that they replace, so the verb still agrees.

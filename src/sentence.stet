@@ -47,7 +47,7 @@ pub fn compose(angle: Angle, position: Position, item: Item, speaking_of: Phrase
   (before, some(rest)) = fill(form, item).cut_text("WHO") else panic("every form has a WHO")
 
   // As a subject, "me" becomes "I", which takes the same verbs as a plural.
-  is_speaker = position == :subject and speaking_of.words.first() == "me"
+  is_speaker = position == :subject and speaking_of.words.first() is some("me" | "i")
   var who = copy speaking_of
   if is_speaker { who.words[0] = "i" }
   is_plural = is_speaker or who.is_plural()

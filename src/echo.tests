@@ -1,0 +1,18 @@
+fn repeated(line: Str, name: Str) -> Text? {
+  find_lead(phrase.of(line).words, phrase.of(name))?.repeated.words.join(" ")
+}
+
+test "a host repeats the name if it's offered word for word" {
+  expect repeated("is it for a weary traveler", "a weary traveler") == "a weary traveler"
+  expect repeated("is it for a traveler", "a weary traveler") is none
+  expect repeated("", "nobody") is none
+}
+
+test "a host answers from its own side" {
+  expect repeated("is it for all of us", "all of you") == "all of you"
+  expect repeated("is it for all of you", "all of you") == "all of us"
+  expect repeated("is it for you", "me") == "me"
+  expect repeated("is it for me", "me") == "you"
+  expect repeated("is it for your best friend", "my best friend") == "my best friend"
+  expect repeated("is it for whoever you are with", "whoever you are with") == "whoever i am with"
+}
