@@ -23,7 +23,9 @@ pub fn Item.is_prize(self) -> Bool { @kind is :dish | :seat }
 
 pub type Holder = tortoise | birds
 
-pub data Portion { item: Item, holder: Holder? = none }
+// Tortoise spends a portion of a dish by sharing it, and a chore by doing it. It still counts as
+// awarded to him, so it never returns to the table.
+pub data Portion { item: Item, holder: Holder? = none, is_spent: Bool = false }
 
 pub type Feast { pub readonly portions: List<Portion> }
   claim every method { keeps_awards(old self, self) }
@@ -48,6 +50,21 @@ pub fn Feast.left(self, item: Item) -> Size {
 // How many portions of the item have been awarded to Tortoise.
 pub fn Feast.won(self, item: Item) -> Size {
   @portions.count(portion => portion.item == item and portion.holder == :tortoise)
+}
+
+// How many of the portions that Tortoise has won are still his to eat, or to do.
+pub fn Feast.held(self, item: Item) -> Size { @portions.count(portion => portion.is_held(item)) }
+
+fn Portion.is_held(self, item: Item) -> Bool {
+  @item == item and @holder == :tortoise and not @is_spent
+}
+
+pub fn Feast.spend(edit self, item: Item) {
+  require @held(item) > 0
+  claim @held(item) == (old self).held(item) - 1
+
+  at = @portions.find_where(portion => portion.is_held(item)) else panic("one is held")
+  @portions[at].is_spent = true
 }
 
 // Tortoise takes all that is left of the item. Returns how many portions that is.

@@ -28,6 +28,12 @@ pub fn Flock.of(self, bird: Bird) -> Attitude { @attitudes[Int(bird)] }
 
 pub fn Flock.alarm(edit self, bird: Bird, amount: Size) { @attitudes[Int(bird)].wariness += amount }
 
+// A bird can't be calmer than it was at the start.
+pub fn Flock.calm(edit self, bird: Bird, amount: Size) {
+  edit attitude = @attitudes[Int(bird)]
+  attitude.wariness = max(attitude.wariness - amount, 0)
+}
+
 test "a bird grows wary, and then suspicious" {
   var birds = Flock.new(), moods = List<Mood>()
   for amount in [3, 1, 2, 1] {

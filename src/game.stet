@@ -14,6 +14,10 @@ pub const turns = 12
 // A leading question unsettles the bird who is asked it, whether it works or not.
 const alarm_at_leading = 2
 
+pub const calm_from_gift = 2
+pub const calm_from_favorite = 3
+pub const calm_from_chore = 2
+
 pub type Game {
   pub readonly name: Phrase,
   pub readonly deal: Deal,
@@ -29,7 +33,7 @@ pub type Game {
 }
 
 // Why a move can't be made. A refused move changes nothing.
-pub type Refusal = already_settled(Item)
+pub type Refusal = already_settled(Item) | not_food(Item) | not_yours(Item) | no_chore
 
 // A question, and all that came of it.
 pub data Exchange { bird: Bird, asked: Question, is_careful: Bool, readings: List<Reading> }
@@ -106,4 +110,30 @@ fn Game.alarm_at(self, heard: Reading, listener: Bird, speaker: Bird) -> Int {
 pub fn Game.burden_with(self, prize: Item) -> Item? {
   burden = try @deal.burdens.get(prize)
   if @feast.left(burden) > 0 { burden } else { none }
+}
+
+// Gives a bird one of Tortoise's portions, which takes no turn. Returns whether it's the favorite.
+pub fn Game.share(edit self, dish: Item, bird: Bird) -> Bool {
+  if dish.kind != :dish { fail Refusal.not_food(dish) }
+  if @feast.held(dish) == 0 { fail Refusal.not_yours(dish) }
+  is_favorite = @deal.favorites.get(bird) == dish
+  @feast.spend(dish)
+  @flock.calm(bird, if is_favorite { calm_from_favorite } else { calm_from_gift })
+  is_favorite
+}
+
+pub fn Game.chores_owed(self) -> List<Item> {
+  Item.all.filter(item => item.kind == :chore and @feast.held(item) > 0)
+}
+
+// Does the chosen chore, or else the first that is owed, and returns it.
+pub fn Game.work(edit self, chosen: Item?) -> Item {
+  require not @is_over()
+
+  chore =
+    @chores_owed().first_where(owed => chosen is none or chosen == owed) else fail Refusal.no_chore
+  @feast.spend(chore)
+  for bird in Bird.all { @flock.calm(bird, calm_from_chore) }
+  @turns_left -= 1
+  chore
 }

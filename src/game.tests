@@ -97,3 +97,31 @@ test "Parrot repeats the last phrase that was spoken" {
   expect state.hear("Parrot, who gets the yam?") == "The guest of honor gets the pounded yam."
   expect state.feast.won(:yam) == 5
 }
+
+test "sharing calms one bird, and costs a portion but no turn" {
+  var state = named("nobody")
+  expect state.share(:fish, :dove) fails Refusal.not_yours(:fish)
+  _ = state.hear("Hornbill, may I have the fish?")
+  expect state.share(:fish, :dove) and not state.share(:fish, :eagle)
+  expect state.wariness() == [0, 2, 1, 0, 1]
+  expect state.feast.held(:fish) == 2 and state.turns_left == turns - 1
+}
+
+test "a shared portion can't be won or shared again" {
+  var state = named("nobody")
+  _ = state.hear("Hornbill, may I have the fish?")
+  for _ in 0..4 { _ = state.share(:fish, :dove) }
+  expect state.share(:fish, :dove) fails Refusal.not_yours(:fish)
+  expect state.hear("Who deserves the fish?") fails Refusal.already_settled(:fish)
+}
+
+test "a chore can't be given away, and doing it calms every bird" {
+  var state = named("nobody")
+  _ = state.hear("Hornbill, may I have the goat?")
+  state.flock.alarm(:dove, 4)
+  expect state.share(:pots, :dove) fails Refusal.not_food(:pots)
+  expect state.work(:floor) fails Refusal.no_chore
+  expect state.work(none) == :pots
+  expect state.work(none) fails Refusal.no_chore
+  expect state.wariness() == [0, 0, 0, 3, 0] and state.turns_left == turns - 2
+}

@@ -3,6 +3,7 @@ import cli
 import io
 import unicode
 import unicode/wrapping
+import ./command { Command }
 import ./deal
 import ./game { Game }
 import ./narration
@@ -46,9 +47,18 @@ fn ask_name(edit input: io.Reader) -> Phrase? {
   }
 }
 
-fn respond(edit state: Game, said: [Text]) -> Text {
-  narration.exchange(state.ask(question.read(said, state.name))) catch e {
+fn perform(edit state: Game, move: Command) -> Text {
+  match move {
+    :ask(asked) => narration.exchange(state.ask(asked))
+    :share(dish, bird) => narration.gift(dish, bird, is_favorite: state.share(dish, bird))
+    :work(chore) => narration.work(state.work(chore))
+  }
+}
+
+fn respond(edit state: Game, line: Str) -> Text {
+  perform(edit state, command.read(line, state.name)) catch e {
     match e {
+      command.Incomplete(reason) => narration.incomplete(reason)
       question.Unclear(reason) => narration.unclear(reason)
       game.Refusal(reason) => narration.refusal(reason)
     }
@@ -63,7 +73,7 @@ fn play(seed: Int) {
   while not state.is_over() {
     show("\n{narration.status(state)}")
     line = input.read_line() else break
-    show(respond(edit state, words.split(line.utf8_lossy())))
+    show(respond(edit state, line.utf8_lossy()))
   }
 }
 

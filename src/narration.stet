@@ -1,4 +1,5 @@
 // Tells the player what has happened. A line feed separates paragraphs, which main wraps.
+import ./command
 import ./feast { Item }
 import ./game { Exchange, Game, Refusal }
 import ./hosts { Bird }
@@ -75,6 +76,15 @@ fn won(item: Item, portions: Int) -> Text {
   }
 }
 
+pub fn gift(dish: Item, bird: Bird, is_favorite: Bool) -> Text {
+  thanks = if is_favorite { "who forgives a great deal for it" } else { "who softens a little" }
+  "You pass a portion of {dish.label} to {bird.label}, {thanks}."
+}
+
+pub fn work(chore: Item) -> Text {
+  "You {chore.label}, slowly and where all can see. The birds think better of you."
+}
+
 pub fn status(state: Game) -> Text {
   birds = Bird.all.map(bird => {
     attitude = state.flock.of(bird)
@@ -98,6 +108,15 @@ pub fn refusal(reason: Refusal) -> Text {
       :chore => "It's already settled who will {item.label}."
       :mishap => "The blame for {item.label} has already been laid."
     }
+    :not_food(_) => "Only food and drink can be shared."
+    :not_yours(item) => "You have none of {item.label} to give."
+    :no_chore => "You owe no such chore, and it isn't like you to volunteer."
+  }
+}
+
+pub fn incomplete(reason: command.Incomplete) -> Text {
+  match reason {
+    :share_with_whom => "Share what, and with whom? Try \"share yam with Dove\"."
   }
 }
 

@@ -1,0 +1,30 @@
+// Works out what the player means by a line.
+import ./feast { Item }
+import ./hosts { Bird }
+import ./phrase { Phrase }
+import ./question { Question }
+import ./words
+
+pub type Command =
+  | ask(Question)
+  | share(Item, Bird)
+  | work(Item?)  // none for whichever chore is waiting
+
+pub type Incomplete = share_with_whom
+
+// A line is a question unless it begins with a command's word. A question mark overrules that word,
+// as in "Share the soup with whom, Dove?"
+pub fn read(line: Str, name: Phrase) -> Command {
+  said = words.split(line)
+  is_question = said.size > 1 and line.has('?')
+  verb = if is_question { "" } else { said.first() else "" }
+  match verb {
+    "share" | "give" => {
+      bird = question.bird_in(said) else fail Incomplete.share_with_whom
+      :share(question.item_in(said), bird)
+    }
+    "work" if said.size == 1 => :work(none)
+    "work" | "wash" | "fetch" | "sweep" => :work(question.item_in(said))
+    else => :ask(question.read(said, name))
+  }
+}
