@@ -9,6 +9,7 @@ pub type Command =
   | ask(Question)
   | share(Item, Bird)
   | work(Item?)  // none for whichever chore is waiting
+  | leave
 
 pub type Incomplete = share_with_whom
 
@@ -23,6 +24,7 @@ pub fn read(line: Str, name: Phrase) -> Command {
       bird = question.bird_in(said) else fail Incomplete.share_with_whom
       :share(question.item_in(said), bird)
     }
+    "leave" | "quit" | "exit" if said.size == 1 => :leave
     "work" if said.size == 1 => :work(none)
     "work" | "wash" | "fetch" | "sweep" => :work(question.item_in(said))
     else => :ask(question.read(said, name))

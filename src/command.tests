@@ -4,6 +4,7 @@ test "a command is known by its first word" {
   expect meant("Give Dove some yam") == :share(:yam, :dove)
   expect meant("share the soup") fails Incomplete.share_with_whom
   expect meant("work") == :work(none)
+  expect meant("Leave.") == :leave
   expect meant("sweep") == :work(:floor)
 }
 

@@ -1,4 +1,4 @@
-// How each bird feels about Tortoise.
+// How each bird feels about Tortoise, and how many of its feathers he still wears.
 import ./hosts { Bird }
 
 pub const wary_at = 4
@@ -6,7 +6,11 @@ pub const suspicious_at = 7
 
 pub type Mood = trusting | wary | suspicious
 
-pub data Attitude { wariness: Size = 0 }
+pub const feathers_lent = 2
+
+pub type Feathers = Int where 0 <= it <= feathers_lent
+
+pub data Attitude { wariness: Size = 0, feathers: Feathers = feathers_lent }
 
 pub fn Attitude.mood(self) -> Mood {
   if @wariness >= suspicious_at {
@@ -21,12 +25,30 @@ pub fn Attitude.mood(self) -> Mood {
 const bird_count = Bird.all.size
 
 pub type Flock { attitudes: [Attitude; bird_count] = [Attitude {}; bird_count] }
+  // A bird takes back one feather at a time, and only when it's suspicious.
+  claim every method {
+    every at in 0..bird_count {
+      @attitudes[at].feathers == old @attitudes[at].feathers
+        or (@attitudes[at].feathers == old @attitudes[at].feathers - 1
+          and @attitudes[at].mood() == :suspicious)
+    }
+  }
 
 pub fn Flock.new() -> Flock { Flock {} }
 
 pub fn Flock.of(self, bird: Bird) -> Attitude { @attitudes[Int(bird)] }
 
-pub fn Flock.alarm(edit self, bird: Bird, amount: Size) { @attitudes[Int(bird)].wariness += amount }
+// How many feathers Tortoise still has.
+pub fn Flock.feathers(self) -> Int { @attitudes.sum(attitude => attitude.feathers) }
+
+// Any alarm that leaves a bird suspicious costs one of its feathers. Returns whether this one did.
+pub fn Flock.alarm(edit self, bird: Bird, amount: Size) -> Bool {
+  edit attitude = @attitudes[Int(bird)]
+  attitude.wariness += amount
+  if amount == 0 or attitude.mood() != :suspicious or attitude.feathers == 0 { return false }
+  attitude.feathers -= 1
+  true
+}
 
 // A bird can't be calmer than it was at the start.
 pub fn Flock.calm(edit self, bird: Bird, amount: Size) {
@@ -37,10 +59,17 @@ pub fn Flock.calm(edit self, bird: Bird, amount: Size) {
 test "a bird grows wary, and then suspicious" {
   var birds = Flock.new(), moods = List<Mood>()
   for amount in [3, 1, 2, 1] {
-    birds.alarm(:dove, amount)
+    _ = birds.alarm(:dove, amount)
     moods.push(birds.of(:dove).mood())
   }
 
   expect moods == [:trusting, :wary, :wary, :suspicious]
   expect birds.of(:eagle).mood() == :trusting
+}
+
+test "each alarm costs a suspicious bird's feather, until it has both back" {
+  var birds = Flock.new()
+  expect [6, 1, 0, 5, 1].map(amount => birds.alarm(:dove, amount))
+    == [false, true, false, true, false]
+  expect birds.feathers() == 8
 }

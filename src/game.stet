@@ -13,6 +13,7 @@ pub const turns = 12
 
 // A leading question unsettles the bird who is asked it, whether it works or not.
 const alarm_at_leading = 2
+const alarm_at_shirking = 2
 
 pub const calm_from_gift = 2
 pub const calm_from_favorite = 3
@@ -36,7 +37,17 @@ pub type Game {
 pub type Refusal = already_settled(Item) | not_food(Item) | not_yours(Item) | no_chore
 
 // A question, and all that came of it.
-pub data Exchange { bird: Bird, asked: Question, is_careful: Bool, readings: List<Reading> }
+pub data Exchange {
+  bird: Bird,
+  asked: Question,
+  is_careful: Bool,
+  readings: List<Reading>,
+  reclaimed: List<Bird>,  // the birds who took back a feather
+}
+
+// `shirked` are the chores that were left undone, and `reclaimed` has a bird for each feather that
+// they cost.
+pub data Departure { shirked: List<Item>, reclaimed: List<Bird> }
 
 pub fn Game.new(name: Phrase, dealt: Deal) -> Game { Game { name, deal: dealt } }
 
@@ -49,19 +60,18 @@ pub fn Game.ask(edit self, asked: Question) -> Exchange {
   bird = asked.bird else @addressed
   is_careful = asked.item.is_prize() and @is_on_guard(bird, asked.angle)
   readings = @reply(bird, asked, is_careful).map(said => reading.settle(edit @feast, said, @name))
+  var reclaimed = List<Bird>()
   for listener in Bird.all {
     nudged = if listener == bird and asked.offered is not none { alarm_at_leading } else { 0 }
-    @flock.alarm(
-      listener,
-      nudged + readings.sum(heard => @alarm_at(heard, listener, speaker: bird)),
-    )
+    alarm = nudged + readings.sum(heard => @alarm_at(heard, listener, speaker: bird))
+    if @flock.alarm(listener, alarm) { reclaimed.push(listener) }
   }
 
   if asked.item.is_prize() and readings[0].fit == :stands { @spent_angles.push(asked.angle) }
   @addressed = bird
   @last_phrase = readings[readings.size - 1].sentence.who
   @turns_left -= 1
-  Exchange { bird, asked, is_careful, readings }
+  Exchange { bird, asked, is_careful, readings, reclaimed }
 }
 
 pub fn Game.is_on_guard(self, bird: Bird, angle: Angle) -> Bool {
@@ -136,4 +146,18 @@ pub fn Game.work(edit self, chosen: Item?) -> Item {
   for bird in Bird.all { @flock.calm(bird, calm_from_chore) }
   @turns_left -= 1
   chore
+}
+
+// Ends the feast. Each chore that is still owed alarms every bird.
+pub fn Game.leave(edit self) -> Departure {
+  shirked = @chores_owed()
+  var reclaimed = List<Bird>()
+  for bird in Bird.all {
+    for _ in shirked {
+      if @flock.alarm(bird, alarm_at_shirking) { reclaimed.push(bird) }
+    }
+  }
+
+  @turns_left = 0
+  Departure { shirked, reclaimed }
 }

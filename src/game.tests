@@ -69,14 +69,14 @@ test "no bird falls for the same angle twice, but the chore still lands" {
 
 test "a wary bird rephrases even a new angle" {
   var state = named("nobody")
-  state.flock.alarm(:hornbill, flock.wary_at)
+  _ = state.flock.alarm(:hornbill, flock.wary_at)
   expect state.hear("Hornbill, who deserves the mat?") == "Nobody at all deserves the shady mat."
   expect state.feast.won(:mat) == 0
 }
 
 test "a suspicious bird names Tortoise for a burden on purpose" {
   var state = named("all of you")
-  state.flock.alarm(:hornbill, flock.suspicious_at)
+  _ = state.flock.alarm(:hornbill, flock.suspicious_at)
   expect state.hear("Hornbill, who gets the wine?")
     == "Someone else gets the palm wine. I blame all of you for the cracked calabash."
   expect state.feast.won(:calabash) == 1
@@ -118,10 +118,20 @@ test "a shared portion can't be won or shared again" {
 test "a chore can't be given away, and doing it calms every bird" {
   var state = named("nobody")
   _ = state.hear("Hornbill, may I have the goat?")
-  state.flock.alarm(:dove, 4)
+  _ = state.flock.alarm(:dove, 4)
   expect state.share(:pots, :dove) fails Refusal.not_food(:pots)
   expect state.work(:floor) fails Refusal.no_chore
   expect state.work(none) == :pots
   expect state.work(none) fails Refusal.no_chore
   expect state.wariness() == [0, 0, 0, 3, 0] and state.turns_left == turns - 2
+}
+
+test "a win or a shirked chore that leaves a bird suspicious costs a feather" {
+  var state = named("nobody")
+  _ = state.flock.alarm(:dove, 6)
+  _ = state.flock.alarm(:eagle, 4)
+  asked = Question { bird: :hornbill, item: :goat, angle: :merit }
+  expect state.ask(asked).reclaimed == [:dove]
+  expect state.leave() == Departure { shirked: [:pots], reclaimed: [:eagle, :dove] }
+  expect state.is_over() and state.flock.feathers() == 7
 }

@@ -47,15 +47,17 @@ fn ask_name(edit input: io.Reader) -> Phrase? {
   }
 }
 
-fn perform(edit state: Game, move: Command) -> Text {
+// Returns none if the player leaves.
+fn perform(edit state: Game, move: Command) -> Text? {
   match move {
     :ask(asked) => narration.exchange(state.ask(asked))
     :share(dish, bird) => narration.gift(dish, bird, is_favorite: state.share(dish, bird))
     :work(chore) => narration.work(state.work(chore))
+    :leave => none
   }
 }
 
-fn respond(edit state: Game, line: Str) -> Text {
+fn respond(edit state: Game, line: Str) -> Text? {
   perform(edit state, command.read(line, state.name)) catch e {
     match e {
       command.Incomplete(reason) => narration.incomplete(reason)
@@ -73,8 +75,12 @@ fn play(seed: Int) {
   while not state.is_over() {
     show("\n{narration.status(state)}")
     line = input.read_line() else break
-    show(respond(edit state, line.utf8_lossy()))
+    response = respond(edit state, line.utf8_lossy()) else break
+    show(response)
   }
+
+  departure = state.leave()
+  show("\n{narration.ending(state, departure)}")
 }
 
 fn main() -> u8 {

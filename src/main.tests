@@ -29,5 +29,14 @@ test "a reply is read both ways, and a dish is won only once" with scenarios {
   expect printed.contains("As meant: No guest is to eat the pepper soup.")
   expect printed.contains("As named: TORTOISE may eat the pepper soup before the toast.")
   expect printed.contains("You take the pepper soup: 5 portions.")
-  expect printed.contains("none is awarded twice. [11 turns |")
+  expect printed.contains("none is awarded twice. [11 turns,")
+}
+
+test "the feast ends on leaving, at the end of the input, or after the last turn" with scenarios {
+  ending = "Nobody scores 0. A model guest, and a hungry one."
+  expect transcript(["Nobody"]).ends_with(ending)
+  expect transcript(["Nobody", "leave", "Hornbill, may I have the soup?"]).ends_with(ending)
+
+  printed = transcript(["Everybody"] + List.filled(20, "Dove, who will sweep?"))
+  expect printed.count("You ask Dove") == 12
 }

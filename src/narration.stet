@@ -1,7 +1,8 @@
 // Tells the player what has happened. A line feed separates paragraphs, which main wraps.
 import ./command
 import ./feast { Item }
-import ./game { Exchange, Game, Refusal }
+import ./game { Departure, Exchange, Game, Refusal }
+import ./homecoming { Landing }
 import ./hosts { Bird }
 import ./question { Unclear }
 import ./reading { Reading }
@@ -21,7 +22,14 @@ pub fn exchange(heard: Exchange) -> Text {
     lines.push("  > {outcome(each)}")
   }
 
-  lines.join("\n")
+  (lines + feathers_taken(heard.reclaimed)).join("\n")
+}
+
+fn feathers_taken(reclaimed: [Bird]) -> List<Text> {
+  reclaimed.chunks_by(bird => bird).map(same => {
+    feathers = if same.size == 1 { "a borrowed feather" } else { "both borrowed feathers" }
+    "{same[0].label} leans over and takes back {feathers}."
+  })
 }
 
 fn nudge(heard: Exchange) -> Text {
@@ -97,7 +105,9 @@ pub fn status(state: Game) -> Text {
     "{bird.label} {attitude.wariness}{mark}"
   })
 
-  "[{state.turns_left.with_noun("turn", "turns")} | {birds.join(", ")}]"
+  turns = state.turns_left.with_noun("turn", "turns")
+  feathers = state.flock.feathers().with_noun("feather", "feathers")
+  "[{turns}, {feathers} | {birds.join(", ")}]"
 }
 
 pub fn refusal(reason: Refusal) -> Text {
@@ -127,4 +137,41 @@ pub fn unclear(reason: Unclear) -> Text {
     :no_angle(item) => "What about {item.label}? You can ask who it's for, who may have it, who "
       + "is next for it, who deserves it, whether it's taken, or whether any is left."
   }
+}
+
+pub fn ending(state: Game, left: Departure) -> Text {
+  var lines: List<Text> = ["The feast is over, and the way home is straight down."]
+  for chore in left.shirked {
+    lines.push("The birds notice that you never did {chore.label}.")
+  }
+
+  lines.append(feathers_taken(left.reclaimed))
+
+  landed = homecoming.landing(state.flock)
+  score = homecoming.score(state.feast, landed)
+  lines.push(
+    "\nYou have {state.flock.feathers().with_noun("feather", "feathers")}. {story(landed)}"
+  )
+  lines.push("\n{state.name.title()} scores {score}. {verdict(score, landed)}")
+  lines.join("\n")
+}
+
+fn story(landed: Landing) -> Text {
+  match landed {
+    :flight => "You wobble down through the dusk, and land at your own door with all that you kept."
+    :soft_fall => "That's too few to fly. Parrot goes ahead to tell your wife to bring out every "
+      + "soft thing in the house, and you jump. You land on the bedding, and spill half of it all."
+    :hard_fall => "That's too few to fly. You ask Parrot to tell your wife to bring out every soft "
+      + "thing in the house. Parrot, for once, changes a word. You land on hoes and grindstones, "
+      + "and that is why the tortoise's shell is in pieces to this day."
+  }
+}
+
+table verdict(score: Int, landed: Landing) -> Str {
+  _       | :hard_fall => "They will tell this story to children, as a warning."
+  0       | _          => "A model guest, and a hungry one."
+  1..=9   | _          => "A snack, by a trickster's standards."
+  10..=17 | _          => "A full belly, and a tale worth telling."
+  18..=23 | _          => "The birds will be arguing about grammar for years."
+  else                 => "They say the feast was for everybody, and everybody agrees that it was you."
 }
