@@ -9,9 +9,13 @@ pub type Command =
   | ask(Question)
   | share(Item, Bird)
   | work(Item?)  // none for whichever chore is waiting
+  | listen(Bird)
+  | see_table
+  | see_hosts
+  | help
   | leave
 
-pub type Incomplete = share_with_whom
+pub type Incomplete = share_with_whom | listen_to_whom
 
 // A line is a question unless it begins with a command's word. A question mark overrules that word,
 // as in "Share the soup with whom, Dove?"
@@ -24,6 +28,10 @@ pub fn read(line: Str, name: Phrase) -> Command {
       bird = question.bird_in(said) else fail Incomplete.share_with_whom
       :share(question.item_in(said), bird)
     }
+    "listen" => :listen(question.bird_in(said) else fail Incomplete.listen_to_whom)
+    "table" | "look" => :see_table
+    "hosts" | "birds" => :see_hosts
+    "help" | "" if not is_question => :help
     "leave" | "quit" | "exit" if said.size == 1 => :leave
     "work" if said.size == 1 => :work(none)
     "work" | "wash" | "fetch" | "sweep" => :work(question.item_in(said))

@@ -5,6 +5,8 @@ test "a command is known by its first word" {
   expect meant("share the soup") fails Incomplete.share_with_whom
   expect meant("work") == :work(none)
   expect meant("Leave.") == :leave
+  expect meant("listen to Eagle") == :listen(:eagle)
+  expect meant(each("help?", "?", "")) == :help
   expect meant("sweep") == :work(:floor)
 }
 

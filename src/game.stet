@@ -148,6 +148,13 @@ pub fn Game.work(edit self, chosen: Item?) -> Item {
   chore
 }
 
+// Eavesdropping changes nothing but the time.
+pub fn Game.listen(edit self) {
+  require not @is_over()
+
+  @turns_left -= 1
+}
+
 // Ends the feast. Each chore that is still owed alarms every bird.
 pub fn Game.leave(edit self) -> Departure {
   shirked = @chores_owed()

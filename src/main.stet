@@ -6,6 +6,7 @@ import unicode/wrapping
 import ./command { Command }
 import ./deal
 import ./game { Game }
+import ./guide
 import ./narration
 import ./phrase { Phrase }
 import ./question
@@ -53,6 +54,13 @@ fn perform(edit state: Game, move: Command) -> Text? {
     :ask(asked) => narration.exchange(state.ask(asked))
     :share(dish, bird) => narration.gift(dish, bird, is_favorite: state.share(dish, bird))
     :work(chore) => narration.work(state.work(chore))
+    :listen(bird) => {
+      state.listen()
+      guide.overheard(bird)
+    }
+    :see_table => guide.table_of(state)
+    :see_hosts => guide.hosts_of(state)
+    :help => guide.help()
     :leave => none
   }
 }

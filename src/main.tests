@@ -40,3 +40,19 @@ test "the feast ends on leaving, at the end of the input, or after the last turn
   printed = transcript(["Everybody"] + List.filled(20, "Dove, who will sweep?"))
   expect printed.count("You ask Dove") == 12
 }
+
+test "looking around is free, and listening takes a turn" with scenarios {
+  printed = transcript([
+    "Nobody",
+    "help",
+    "hosts",
+    "Hornbill, may I have the soup?",
+    "table",
+    "listen to Weaver",
+  ])
+  expect printed.count("[12 turns") == 3 and printed.count("[11 turns") == 2
+  expect printed.contains("Hornbill begrudges everything loves")
+  expect printed.contains("Yours: the pepper soup (5)")
+  expect printed.contains("Who is it promised to? \"Nobody.\"")
+  expect printed.contains("[10 turns")
+}

@@ -127,12 +127,14 @@ pub fn refusal(reason: Refusal) -> Text {
 pub fn incomplete(reason: command.Incomplete) -> Text {
   match reason {
     :share_with_whom => "Share what, and with whom? Try \"share yam with Dove\"."
+    :listen_to_whom => "Listen to whom? Try \"listen to Weaver\"."
   }
 }
 
 pub fn unclear(reason: Unclear) -> Text {
   match reason {
-    :no_item => "The hosts only talk about the feast. Try \"Dove, who is the yam for?\""
+    :no_item =>
+      "The hosts only talk about the feast. Name something on the \"table\", or type \"help\"."
     :several_items(first, second) => "One thing at a time: {first.name} or {second.name}?"
     :no_angle(item) => "What about {item.label}? You can ask who it's for, who may have it, who "
       + "is next for it, who deserves it, whether it's taken, or whether any is left."

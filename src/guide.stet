@@ -1,0 +1,91 @@
+// What the player can look up: the rules, the table and the hosts.
+import unicode
+import ./feast { Item }
+import ./flock
+import ./game { Game }
+import ./homecoming
+import ./hosts { Bird }
+import ./sentence { Angle }
+import ./words
+
+pub fn help() -> Text {
+  """
+    Ask a host about one thing on the table. How you ask decides how they answer:
+      Eagle, who is the yam for?            Weaver, who is next for the fish?
+      Hornbill, may I have the soup?        Dove, is there any wine left?
+      Weaver, is the stool taken?           Eagle, who deserves the goat?
+      Dove, who will wash the pots?         Weaver, who took the honey?
+    You win all that's left of a thing if the answer gives it to your name, word for word. Each way of asking wins only once. You can also put the words in a bird's beak ("Dove, is the yam for all of us?"), but that alarms it.
+
+    Every win alarms the birds. At {flock.wary_at} a bird is wary (?) and rephrases. At {flock.suspicious_at} it's suspicious (!), and each alarm costs you a feather. You need {homecoming.feathers_to_fly} feathers to fly home. A portion scores 1, and a seat {homecoming.seat_points}.
+
+      table, hosts, help     look around (free)
+      share yam with Dove    calm one bird by {game.calm_from_gift}, or {game.calm_from_favorite} with its favorite (free)
+      listen to Weaver       overhear how a host answers (a turn)
+      work                   do a chore you owe: calms every bird by {game.calm_from_chore} (a turn)
+      leave                  go home. Chores left undone alarm every bird
+    """
+}
+
+pub fn table_of(state: Game) -> Text {
+  var rows = List<List<Text>>()
+  for item in Item.all.filter(item => item.is_prize() and state.feast.left(item) > 0) {
+    left = state.feast.left(item)
+    amount = if item.kind == :seat { "a seat" } else { left.with_noun("portion", "portions") }
+    catch_text = state.burden_with(item).map(burden => "comes with {burden_text(burden)}") else ""
+    rows.push(["  {item.label}", amount, catch_text])
+  }
+
+  open = if rows.is_empty() { "  nothing" } else { columns(rows) }
+  "Still to be had:\n{open}{holdings(state)}"
+}
+
+fn burden_text(burden: Item) -> Text {
+  if burden.kind == :chore { "a chore: {burden.label}" } else { "blame for {burden.label}" }
+}
+
+fn holdings(state: Game) -> Text {
+  held = Item.all.filter(item => state.feast.held(item) > 0).map(item => match item.kind {
+    :dish => "{item.label} ({state.feast.held(item)})"
+    :seat => Text(item.label)
+    :chore | :mishap => burden_text(item)
+  })
+
+  if held.is_empty() { "" } else { "\nYours: {held.join("; ")}." }
+}
+
+pub fn hosts_of(state: Game) -> Text {
+  rows = Bird.all.map(bird => {
+    favorite = state.deal.favorites.get(bird) else panic("every bird is dealt a favorite")
+    row: List<Text> = ["  {bird.label}", bird.manner, "loves {favorite.label}"]
+    row
+  })
+
+  "Your hosts:\n{columns(rows)}"
+}
+
+// How a bird answers other guests, from each angle.
+pub fn overheard(bird: Bird) -> Text {
+  var rows = List<List<Text>>()
+  for angle in Angle.all {
+    who = bird.habit(angle) else return "{bird.label} only {bird.manner}."
+    rows.push(["  {topic(angle)}", "\"{words.capitalize(who.words.join(" "))}.\""])
+  }
+
+  "You draw in your head, and listen to {bird.label} answering other guests.\n{columns(rows)}"
+}
+
+table topic(angle: Angle) -> Str {
+  :owner      => "Who is it for?"
+  :permission => "Who may have it?"
+  :order      => "Who is next?"
+  :spare      => "Who gets what's left?"
+  :promise    => "Who is it promised to?"
+  :merit      => "Who deserves it?"
+  :duty       => "Who will do the work?"
+  :fault      => "Who is to blame?"
+}
+
+fn columns(rows: [List<Text>]) -> Text {
+  unicode.format_table(rows, []).lines().map(line => line.trim_end()).join("\n")
+}
