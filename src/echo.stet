@@ -33,7 +33,8 @@ fn is_repeated_as(offered: [Text], name: Phrase) -> Bool {
   every at, word in offered { answers_to(word).words().has(name.words[at]) }
 }
 
-fn turned_around(offered: Phrase) -> Phrase {
+// The phrase as the other side of a conversation would say it.
+pub fn turned_around(offered: Phrase) -> Phrase {
   var repeated = List<Text>()
   for at, word in offered.words {
     is_inside = 0 < at < offered.words.size - 1

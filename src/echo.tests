@@ -16,3 +16,9 @@ test "a host answers from its own side" {
   expect repeated("is it for your best friend", "my best friend") == "my best friend"
   expect repeated("is it for whoever you are with", "whoever you are with") == "whoever i am with"
 }
+
+test "turning a name around gives words that come back as the name" {
+  name =
+    phrase.of(each("me", "you", "one of us", "all of you", "my friend", "whoever you are with"))
+  expect find_lead(turned_around(name).words, name)?.repeated == name
+}

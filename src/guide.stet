@@ -1,12 +1,47 @@
-// What the player can look up: the rules, the table and the hosts.
+// What the player is told at the start and can look up later: the rules, the table and the hosts.
 import unicode
+import ./echo
 import ./feast { Item }
 import ./flock
 import ./game { Game }
 import ./homecoming
 import ./hosts { Bird }
+import ./naming { Unsuitable }
 import ./sentence { Angle }
 import ./words
+
+pub const opening = """
+  MY NAME IS EVERYBODY
+
+  The birds are giving a feast in the sky, and each has lent you two feathers so that you can come. You are Tortoise, and you are very hungry.
+
+  "It's the custom," you tell them on the way up, "to take a new name for a great feast." They have never heard of it, but you are widely traveled.
+
+  Choose a name that a host might say by accident: Nobody, Everybody, All of You, The Next Guest, Whoever Is Hungry, or a phrase of your own.
+  """
+
+pub table unsuitable(reason: Unsuitable) -> Str {
+  :not_a_phrase => "No host would say that by accident. Try a phrase for a person, such as Someone Else or The Guest of Honor."
+  :already_here => "That is at the feast already, and it isn't you. Choose another."
+}
+
+pub fn welcome(state: Game) -> Text {
+  arrival =
+    "\"Welcome, everybody!\" cries Eagle. No one gives a thought to the name {state.name.title()}."
+  [arrival, hosts_of(state), table_of(state), first_hint(state)].join("\n\n")
+}
+
+fn first_hint(state: Game) -> Text {
+  speakers = naming.speakers(state.name).map(bird => bird.label).join(" and ")
+  hint = if speakers.is_empty() {
+    offer = echo.turned_around(state.name).words.join(" ")
+    "No host uses those words, so you'll have to suggest them: \"Dove, is the yam for {offer}?\" Once they've been said, Parrot may say them again."
+  } else {
+    "On the way up you heard those very words from {speakers}. Now find the questions that bring them out. Ask who a thing is for, who may have it, who is next for it, who deserves it, whether it's taken, or whether any is left: \"Dove, who is the yam for?\""
+  }
+
+  "{hint} Type \"help\" for the rest."
+}
 
 pub fn help() -> Text {
   """
@@ -37,7 +72,7 @@ pub fn table_of(state: Game) -> Text {
   }
 
   open = if rows.is_empty() { "  nothing" } else { columns(rows) }
-  "Still to be had:\n{open}{holdings(state)}"
+  "Still to be had:\n{open}{holdings(state)}{known_tricks(state)}"
 }
 
 fn burden_text(burden: Item) -> Text {
@@ -52,6 +87,11 @@ fn holdings(state: Game) -> Text {
   })
 
   if held.is_empty() { "" } else { "\nYours: {held.join("; ")}." }
+}
+
+fn known_tricks(state: Game) -> Text {
+  if state.spent_angles.is_empty() { return "" }
+  "\nQuestions that won't win again: {state.spent_angles.map(angle => topic(angle)).join(" ")}"
 }
 
 pub fn hosts_of(state: Game) -> Text {

@@ -7,10 +7,10 @@ import ./command { Command }
 import ./deal
 import ./game { Game }
 import ./guide
+import ./naming
 import ./narration
 import ./phrase { Phrase }
 import ./question
-import ./words
 
 // Take a name that is also an ordinary phrase, and talk your way through a feast.
 data Options {
@@ -40,11 +40,12 @@ fn show(text: Str) {
 // Returns none if the input ends first.
 fn ask_name(edit input: io.Reader) -> Phrase? {
   loop {
-    show("What is your name?")
+    show("\nWhat is your name?")
     line = try input.read_line()
-    name = Phrase { words: words.split(line.utf8_lossy()) }
-    if name.is_ordinary() { return name }
-    show("No host would say that by accident.")
+    return naming.read(line.utf8_lossy()) catch reason {
+      show(guide.unsuitable(reason))
+      continue
+    }
   }
 }
 
@@ -77,9 +78,10 @@ fn respond(edit state: Game, line: Str) -> Text? {
 
 fn play(seed: Int) {
   var input = io.stdin()
+  show(guide.opening)
   name = ask_name(edit input) else return
-  show("Welcome, {name.title()}.")
   var state = Game.new(name, deal.from_seed(seed))
+  show("\n{guide.welcome(state)}")
   while not state.is_over() {
     show("\n{narration.status(state)}")
     line = input.read_line() else break
@@ -89,6 +91,7 @@ fn play(seed: Int) {
 
   departure = state.leave()
   show("\n{narration.ending(state, departure)}")
+  show("To try this feast under another name, play with --seed {seed}.")
 }
 
 fn main() -> u8 {

@@ -16,7 +16,7 @@ fn transcript(lines: [Str]) -> Text {
 test "the game asks again until the name is an ordinary phrase" with scenarios {
   printed = transcript(["Bob", "ALL of you!"])
   expect printed.count("No host would say that by accident") == 1
-  expect printed.contains("Welcome, All of You.")
+  expect printed.contains("the name All of You.")
 }
 
 test "the input may end before there is a name" with scenarios {
@@ -33,7 +33,8 @@ test "a reply is read both ways, and a dish is won only once" with scenarios {
 }
 
 test "the feast ends on leaving, at the end of the input, or after the last turn" with scenarios {
-  ending = "Nobody scores 0. A model guest, and a hungry one."
+  ending = "Nobody scores 0. A model guest, and a hungry one. "
+    + "To try this feast under another name, play with --seed 1."
   expect transcript(["Nobody"]).ends_with(ending)
   expect transcript(["Nobody", "leave", "Hornbill, may I have the soup?"]).ends_with(ending)
 
@@ -55,4 +56,12 @@ test "looking around is free, and listening takes a turn" with scenarios {
   expect printed.contains("Yours: the pepper soup (5)")
   expect printed.contains("Who is it promised to? \"Nobody.\"")
   expect printed.contains("[10 turns")
+}
+
+test "the first hint for a name that no host uses is a question that wins" with scenarios {
+  hint = "Dove, is the yam for your best friend?"
+  printed = transcript(["My Best Friend", hint, "table"])
+  expect printed.contains("suggest them: \"{hint}\"")
+  expect printed.contains("You take the pounded yam: 6 portions.")
+  expect printed.contains("Questions that won't win again: Who is it for?")
 }

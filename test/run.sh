@@ -3,4 +3,4 @@
 set -eu
 
 echo 'nobody' | "$PROGRAM" > out
-grep -q 'Welcome, Nobody' out
+grep -q 'Nobody scores 0' out

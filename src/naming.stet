@@ -1,0 +1,48 @@
+// Choosing a name.
+import ./feast { Item }
+import ./hosts { Bird }
+import ./phrase { Phrase }
+import ./sentence { Angle }
+import ./words
+
+pub type Unsuitable = not_a_phrase | already_here
+
+const introductions: List<Text> = ["my name is", "call me", "i am", "i'm"]
+
+pub fn read(line: Str) -> Phrase {
+  name = Phrase { words: copy without_introduction(words.split(line)) }
+  if not name.is_ordinary() { fail Unsuitable.not_a_phrase }
+
+  // With a name such as The Soup, no question could be about the soup.
+  head = name.head()
+  if Bird.from_name(head) is not none or Item.all.any(item => words.is_among(head, item.keywords)) {
+    fail Unsuitable.already_here
+  }
+
+  name
+}
+
+fn without_introduction(said: [Text]) -> [Text] {
+  for introduction in introductions {
+    opening = phrase.of(introduction).words
+    if said.first_items(opening.size) == opening { return said[opening.size..] }
+  }
+
+  said
+}
+
+// The hosts who will say this name of a prize without being led.
+pub fn speakers(name: Phrase) -> List<Bird> {
+  Bird.all.filter(bird => {
+    Angle.all.any(angle => angle is not :duty | :fault and bird.habit(angle) == name)
+  })
+}
+
+expect read("My name is EVERYBODY!") == phrase.of("everybody")
+expect read("The One Who Cooked the Soup").head() == "one"
+expect read("Call me Ishmael") fails :not_a_phrase
+expect read("I am") fails :not_a_phrase
+expect read("The Pepper Soup") fails :already_here
+expect read("The Parrot") fails :already_here
+expect speakers(phrase.of("nobody")) == [:hornbill, :weaver]
+expect speakers(phrase.of("a weary traveler")).is_empty()
