@@ -26,7 +26,8 @@ pub fn read(line: Str, name: Phrase) -> Command {
   match verb {
     "share" | "give" => {
       bird = question.bird_in(said) else fail Incomplete.share_with_whom
-      :share(question.item_in(said), bird)
+      dish = question.item_in(said) catch :no_item { fail Incomplete.share_with_whom }
+      :share(dish, bird)
     }
     "listen" => :listen(question.bird_in(said) else fail Incomplete.listen_to_whom)
     "table" | "look" => :see_table

@@ -47,6 +47,7 @@ pub fn bird_in(said: [Text]) -> Bird? { said.filter_map(word => Bird.from_name(w
 pub fn item_in(said: [Text]) -> Item {
   named = Item.all.filter(item => said.any(word => is_among(word, item.keywords)))
   match named {
+    [] if said.any(word => is_among(word, "seat chair")) => :stool
     [] => fail Unclear.no_item
     [item] => item
     [first, second, ..] => fail Unclear.several_items(first, second)

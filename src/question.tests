@@ -5,6 +5,8 @@ test "a question has a host, an item and an angle" {
     == Question { bird: :hornbill, item: :soup, angle: :permission }
   expect understood("who is the palm wine for")
     == Question { bird: none, item: :wine, angle: :owner }
+  expect understood("Is that seat taken?").item == :stool
+  expect understood("Is the seat on the mat taken?").item == :mat
   expect understood("Dove, is Eagle saving the fish?").bird == :dove
 }
 
