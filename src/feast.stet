@@ -60,7 +60,7 @@ fn Portion.is_held(self, item: Item) -> Bool {
 }
 
 pub fn Feast.spend(edit self, item: Item) {
-  require @held(item) > 0
+  proved require @held(item) > 0
   claim @held(item) == (old self).held(item) - 1
 
   at = @portions.find_where(portion => portion.is_held(item)) else panic("one is held")

@@ -5,7 +5,7 @@ import ./flock { Flock }
 import ./hosts { Bird }
 import ./phrase { Phrase }
 import ./question { Question }
-import ./reading { Reading }
+import ./reading { Reading, Reply }
 import ./rephrasing
 import ./sentence { Angle, Sentence }
 
@@ -32,6 +32,9 @@ pub type Game {
   // The last phrase that a host spoke, for Parrot to repeat. Eagle has just welcomed everybody.
   last_phrase: Phrase = phrase.of("everybody"),
 }
+  claim every method {
+    feast.keeps_awards((old self).feast, @feast) and @name == old @name
+  }
 
 // Why a move can't be made. A refused move changes nothing.
 pub type Refusal = already_settled(Item) | not_food(Item) | not_yours(Item) | no_chore
@@ -41,6 +44,7 @@ pub data Exchange {
   bird: Bird,
   asked: Question,
   is_careful: Bool,
+  reply: Reply,
   readings: List<Reading>,
   reclaimed: List<Bird>,  // the birds who took back a feather
 }
@@ -55,11 +59,30 @@ pub fn Game.is_over(self) -> Bool { @turns_left == 0 }
 
 pub fn Game.ask(edit self, asked: Question) -> Exchange {
   require not @is_over()
+  claim fails == ((old self).feast.left(asked.item) == 0)
+  claim if fails { identical(self, old self) }
+
+  // Tortoise gains an open portion exactly when the reply gives its item to his name.
+  claim if succeeds {
+    every at, was in (old self).feast.portions {
+      if was.holder is none {
+        (@feast.portions[at].holder == :tortoise) == reading.gives(result.reply, was.item, @name)
+      }
+    }
+  }
+
+  // A bird who was wary gives him no prize.
+  claim if succeeds and (old self).flock.of(result.bird).wariness >= flock.wary_at {
+    every at, was in (old self).feast.portions {
+      if was.holder is none and was.item.is_prize() { @feast.portions[at].holder != :tortoise }
+    }
+  }
 
   if @feast.left(asked.item) == 0 { fail Refusal.already_settled(asked.item) }
   bird = asked.bird else @addressed
   is_careful = asked.item.is_prize() and @is_on_guard(bird, asked.angle)
-  readings = @reply(bird, asked, is_careful).map(said => reading.settle(edit @feast, said, @name))
+  reply = @reply(bird, asked, is_careful)
+  readings = reading.settle_reply(edit @feast, reply, @name)
   var reclaimed = List<Bird>()
   for listener in Bird.all {
     nudged = if listener == bird and asked.offered is not none { alarm_at_leading } else { 0 }
@@ -69,9 +92,9 @@ pub fn Game.ask(edit self, asked: Question) -> Exchange {
 
   if asked.item.is_prize() and readings[0].fit == :stands { @spent_angles.push(asked.angle) }
   @addressed = bird
-  @last_phrase = readings[readings.size - 1].sentence.who
+  @last_phrase = (reply.afterthought else reply.answer).who
   @turns_left -= 1
-  Exchange { bird, asked, is_careful, readings, reclaimed }
+  Exchange { bird, asked, is_careful, reply, readings, reclaimed }
 }
 
 pub fn Game.is_on_guard(self, bird: Bird, angle: Angle) -> Bool {
@@ -79,17 +102,23 @@ pub fn Game.is_on_guard(self, bird: Bird, angle: Angle) -> Bool {
 }
 
 // The answer, and then a sentence that hands the same person any burden that comes with it.
-fn Game.reply(self, bird: Bird, asked: Question, is_careful: Bool) -> List<Sentence> {
+fn Game.reply(self, bird: Bird, asked: Question, is_careful: Bool) -> Reply {
+  claim result.answer.item == asked.item
+  claim if result.afterthought is some(more) { asked.item.is_prize() and not more.item.is_prize() }
+  claim if is_careful and asked.item.is_prize() { not sentence.name_stands(result.answer, @name) }
+
   who = @phrase_in_mind(bird, asked)
-  if not asked.item.is_prize() { return [@speak_of_burden(bird, asked.item, who)] }
+  if not asked.item.is_prize() {
+    return Reply { answer: @speak_of_burden(bird, asked.item, who) }
+  }
 
   var answer = sentence.compose(asked.angle, bird.position, asked.item, who)
   if is_careful {
     answer = rephrasing.rephrase(answer, @name, bird, @flock.of(bird).mood())
   }
 
-  burden = @burden_with(asked.item) else return [answer]
-  [answer, @speak_of_burden(bird, burden, who)]
+  burden = @burden_with(asked.item) else return Reply { answer }
+  Reply { answer, afterthought: @speak_of_burden(bird, burden, who) }
 }
 
 fn Game.phrase_in_mind(self, bird: Bird, asked: Question) -> Phrase {
@@ -99,6 +128,8 @@ fn Game.phrase_in_mind(self, bird: Bird, asked: Question) -> Phrase {
 
 // No bird takes care to spare Tortoise a burden, and a suspicious one names him on purpose.
 fn Game.speak_of_burden(self, bird: Bird, burden: Item, who: Phrase) -> Sentence {
+  claim result.item == burden and not burden.is_prize()
+
   angle = sentence.burden_angle(burden) else panic("only chores and mishaps are burdens")
   if @flock.of(bird).mood() == :suspicious {
     return sentence.compose(angle, :object, burden, @name)
@@ -124,6 +155,8 @@ pub fn Game.burden_with(self, prize: Item) -> Item? {
 
 // Gives a bird one of Tortoise's portions, which takes no turn. Returns whether it's the favorite.
 pub fn Game.share(edit self, dish: Item, bird: Bird) -> Bool {
+  claim if fails { identical(self, old self) }
+
   if dish.kind != :dish { fail Refusal.not_food(dish) }
   if @feast.held(dish) == 0 { fail Refusal.not_yours(dish) }
   is_favorite = @deal.favorites.get(bird) == dish
@@ -139,6 +172,7 @@ pub fn Game.chores_owed(self) -> List<Item> {
 // Does the chosen chore, or else the first that is owed, and returns it.
 pub fn Game.work(edit self, chosen: Item?) -> Item {
   require not @is_over()
+  claim if fails { identical(self, old self) }
 
   chore =
     @chores_owed().first_where(owed => chosen is none or chosen == owed) else fail Refusal.no_chore

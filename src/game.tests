@@ -8,7 +8,7 @@ fn named(name: Str) -> Game {
 
 // Asks a question, and returns the host's words.
 fn Game.hear(edit self, line: Str) -> Text {
-  @ask(question.read(words.split(line), @name)).readings.map(each => each.sentence.text()).join(" ")
+  @ask(question.read(words.split(line), @name)).reply.text()
 }
 
 test "the right question to the right host wins what the birds have left" {

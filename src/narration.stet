@@ -11,11 +11,10 @@ import ./words
 
 pub fn exchange(heard: Exchange) -> Text {
   host = heard.bird.label
-  speech = heard.readings.map(each => each.sentence.text()).join(" ")
   asks = sentence.fill(heard.asked.angle.asks, heard.asked.item)
   var lines: List<Text> = ["You ask {host} {asks}{nudge(heard)}."]
   manner = if heard.is_careful { ", picking each word with care" } else { "" }
-  lines.push("{host}{manner}: \"{speech}\"")
+  lines.push("{host}{manner}: \"{heard.reply.text()}\"")
   for each in heard.readings {
     lines.push("  As meant: {as_meant(each)}")
     lines.push("  As named: {as_named(each)}")

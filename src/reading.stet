@@ -1,15 +1,51 @@
 // Reads a sentence both ways, and awards its item by whichever reading holds.
-import ./feast { Feast }
+import ./feast { Feast, Item }
 import ./phrase { Phrase }
 import ./sentence { Fit, Sentence }
 
 // `portions` went to Tortoise if the name stands, and otherwise to the birds.
 pub data Reading { sentence: Sentence, fit: Fit, portions: Size }
 
+// A host's answer, and what it goes on to say about another item.
+pub data Reply { answer: Sentence, afterthought: Sentence? = none }
+
+pub fn Reply.text(self) -> Text {
+  more = @afterthought else return @answer.text()
+  "{@answer.text()} {more.text()}"
+}
+
+// Whether the reply gives the item to the name.
+pub spec fn gives(reply: Reply, item: Item, name: Phrase) -> Bool {
+  (reply.answer.item == item and sentence.name_stands(reply.answer, name))
+    or (reply.afterthought is some(more) and more.item == item and sentence.name_stands(more, name))
+}
+
+// Returns a reading for each sentence, with the answer's first.
+pub fn settle_reply(edit laid: Feast, reply: Reply, name: Phrase) -> List<Reading> {
+  proved require reply.afterthought?.item != reply.answer.item
+  claim result.size == if reply.afterthought is none { 1 } else { 2 }
+  claim result[0].sentence == reply.answer
+  claim if reply.afterthought is some(more) { result[1].sentence == more }
+  claim feast.keeps_awards(old laid, laid)
+  claim every at, was in (old laid).portions {
+    if was.holder is none {
+      (laid.portions[at].holder == :tortoise) == gives(reply, was.item, name)
+    }
+  }
+
+  first = settle(edit laid, reply.answer, name)
+  more = reply.afterthought else return [first]
+  [first, settle(edit laid, more, name)]
+}
+
 // The reading with the name comes first. If it holds, the ordinary one has nothing left to award.
-pub fn settle(edit laid: Feast, said: Sentence, name: Phrase) -> Reading {
+fn settle(edit laid: Feast, said: Sentence, name: Phrase) -> Reading {
   claim result.sentence == said and (result.fit == :stands) == sentence.name_stands(said, name)
   claim feast.keeps_awards(old laid, laid)
+
+  claim every at, was in (old laid).portions {
+    if was.item != said.item { laid.portions[at] == was }
+  }
 
   // Tortoise gains just what was spoken of his name, whether it's a prize or a burden.
   claim every at, was in (old laid).portions {

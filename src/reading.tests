@@ -1,5 +1,3 @@
-import ./feast { Item }
-
 fn settle_for_nobody(edit laid: Feast, item: Item, who: Str) -> Size {
   said = sentence.compose(:owner, :object, item, phrase.of(who))
   settle(edit laid, said, phrase.of("nobody")).portions

@@ -43,6 +43,8 @@ pub fn fill(form: Str, item: Item) -> Text {
 }
 
 pub fn compose(angle: Angle, position: Position, item: Item, speaking_of: Phrase) -> Sentence {
+  claim result.item == item
+
   form = if position == :subject { angle.as_subject } else { angle.as_object }
   (before, some(rest)) = fill(form, item).cut_text("WHO") else panic("every form has a WHO")
 
