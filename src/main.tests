@@ -65,3 +65,14 @@ test "the first hint for a name that no host uses is a question that wins" with 
   expect printed.contains("You take the pounded yam: 6 portions.")
   expect printed.contains("Questions that won't win again: Who is it for?")
 }
+
+test "any line gets an answer, under any name" (name: Text, opener: Bool, lines: List<Text>) {
+  chosen = naming.read(if opener { "the {name}" } else { name }) catch _ { phrase.of("nobody") }
+  var state = Game.new(chosen, deal.from_seed(0))
+  expect guide.welcome(state).contains(chosen.title())
+  for line in lines {
+    if state.is_over() { break }
+    response = respond(edit state, line) else break
+    expect not response.is_empty() and not response.has(0x1b)
+  }
+}

@@ -2,5 +2,35 @@
 # Plays the built program, $PROGRAM. It runs in an empty folder.
 set -eu
 
-echo 'nobody' | "$PROGRAM" > out
-grep -q 'Nobody scores 0' out
+expect_text() {
+  grep -qF -- "$1" out || { echo "expected '$1', but got: $(tail -n 20 out)"; exit 1; }
+}
+
+# The game in README.md.
+printf '%s\n' 'Nobody' 'Hornbill, who deserves the yam?' 'work' 'leave' | "$PROGRAM" --seed 1 > out
+expect_text 'As named: TORTOISE deserves the pounded yam.'
+expect_text 'Nobody scores 6.'
+
+# Each answer arrives before the next line is typed, even through pipes.
+mkfifo typed printed
+timeout 20 "$PROGRAM" < typed > printed &
+exec 3> typed 4< printed
+while read -r line <&4 && [ "$line" != 'What is your name?' ]; do :; done
+echo 'Everybody' >&3
+exec 3>&-
+cat <&4 > out
+wait $!
+expect_text 'Everybody scores 0.'
+
+# Bytes that aren't text, and a question of a megabyte.
+{
+  printf 'Nobody\n\377\376\033[2J\n'
+  yes 'well' | head -n 200000 | tr '\n' ' '
+  echo 'Hornbill, may I have the fish?'
+} | "$PROGRAM" --seed 1 > out
+expect_text 'Nobody scores 4.'
+
+# A name of ten thousand words.
+name="the $(yes 'very' | head -n 10000 | tr '\n' ' ') hungry guest"
+printf '%s\n' "$name" "Dove, is the fish for $name?" | "$PROGRAM" --seed 1 > out
+expect_text 'You take the smoked fish: 4 portions.'
