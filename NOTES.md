@@ -14,3 +14,23 @@
 4. A wary bird never hands me a prize by accident.
 5. A bird takes back a feather only when it is suspicious, and only one that it lent.
 6. A line that the game refuses costs me nothing.
+
+## Other rules
+The game's `help` gives the thresholds, the points and what each command costs.
+- A name is any phrase for a person that opens as one does ("the…", "whoever…", "all of…",
+  "nobody"). A plain name, a whole sentence, and a host or a thing at the feast are refused.
+- Case and punctuation don't matter when words are compared.
+- A name takes all that's left of an item. Otherwise the ordinary reading holds: the birds take one
+  portion, or nothing if the sentence meant no one.
+- Five of the seven prizes come with a chore or a mishap, which the host hands to the same person in
+  a second sentence. Each is settled once, and isn't brought up again.
+- A win alarms every bird by 1, the speaker by 1 more, and the bird who loves the dish by 2 more.
+  Blame alarms every bird by 1. A leading question alarms the bird who is asked by 2.
+- After a way of asking has won, every bird rephrases its answer to it. Birds never rephrase to
+  spare you a burden, and a suspicious one names you for it on purpose.
+- Eagle and Hornbill can't be led. The others answer from their own side: "us" returns as "you".
+- A question that names no host goes to the last one asked, and at first to Eagle.
+- A shared portion is a gift from what you won. It scores nothing, and never returns to the table.
+- Each chore left undone alarms every bird by 2 as you leave. A feather is never lent again.
+- With too few feathers you fall and keep half your points, or none if Parrot is suspicious.
+- The end of the input counts as leaving.
