@@ -31,7 +31,7 @@ works too, if you can lead a bird into repeating it.
 - Once the feast is laid, no portion appears or vanishes, and none that has been awarded is awarded
   again.
 - A bird who is already wary gives you no dish or seat.
-- A bird takes back its feathers one at a time, and only when it's suspicious.
+- An alarm costs at most one of a bird's feathers, and only if it leaves that bird suspicious.
 - A question, gift or chore that is refused changes nothing.
 
 ## What's only tested

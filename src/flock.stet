@@ -30,7 +30,7 @@ pub type Flock { attitudes: [Attitude; bird_count] = [Attitude {}; bird_count] }
     every at in 0..bird_count {
       @attitudes[at].feathers == old @attitudes[at].feathers
         or (@attitudes[at].feathers == old @attitudes[at].feathers - 1
-          and @attitudes[at].mood() == :suspicious)
+          and @attitudes[at].wariness >= suspicious_at)
     }
   }
 

@@ -71,7 +71,8 @@ pub fn Game.ask(edit self, asked: Question) -> Exchange {
     }
   }
 
-  // A bird who was wary gives him no prize.
+  // The bird who was asked answers, and if it was wary, it gives him no prize.
+  claim if succeeds and asked.bird is some(named) { result.bird == named }
   claim if succeeds and (old self).flock.of(result.bird).wariness >= flock.wary_at {
     every at, was in (old self).feast.portions {
       if was.holder is none and was.item.is_prize() { @feast.portions[at].holder != :tortoise }
@@ -97,7 +98,7 @@ pub fn Game.ask(edit self, asked: Question) -> Exchange {
   Exchange { bird, asked, is_careful, reply, readings, reclaimed }
 }
 
-pub fn Game.is_on_guard(self, bird: Bird, angle: Angle) -> Bool {
+fn Game.is_on_guard(self, bird: Bird, angle: Angle) -> Bool {
   @flock.of(bird).mood() != :trusting or @spent_angles.has(angle)
 }
 
