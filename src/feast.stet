@@ -28,17 +28,23 @@ pub type Holder = tortoise | birds
 pub data Portion { item: Item, holder: Holder? = none, is_spent: Bool = false }
 
 pub type Feast { pub readonly portions: List<Portion> }
+  // Tortoise can only spend what is his.
+  claim every portion in @portions { not portion.is_spent or portion.holder == :tortoise }
   claim every method { keeps_awards(old self, self) }
 
-// No portion appears, vanishes or changes its dish, and one that has been awarded stays so.
+// No portion appears, vanishes or changes its dish, and one that has been awarded or spent stays
+// so.
 pub spec fn keeps_awards(was: Feast, now: Feast) -> Bool {
   now.portions.size == was.portions.size and every at in 0..was.portions.size {
     now.portions[at].item == was.portions[at].item
       and (was.portions[at].holder is none or now.portions[at].holder == was.portions[at].holder)
+      and (not was.portions[at].is_spent or now.portions[at].is_spent)
   }
 }
 
 pub fn Feast.new() -> Feast {
+  claim every portion in result.portions { portion.holder is none }
+
   Feast { portions: Item.all.flat_map(item => List.filled(item.portions, Portion { item })) }
 }
 
@@ -62,6 +68,7 @@ fn Portion.is_held(self, item: Item) -> Bool {
 pub fn Feast.spend(edit self, item: Item) {
   proved require @held(item) > 0
   claim @held(item) == (old self).held(item) - 1
+  claim every other: Item { other == item or @held(other) == (old self).held(other) }
 
   at = @portions.find_where(portion => portion.is_held(item)) else panic("one is held")
   @portions[at].is_spent = true
@@ -69,6 +76,9 @@ pub fn Feast.spend(edit self, item: Item) {
 
 // Tortoise takes all that is left of the item. Returns how many portions that is.
 pub fn Feast.award_tortoise(edit self, item: Item) -> Size {
+  claim result == (old self).left(item) and @left(item) == 0
+  claim @held(item) == (old self).held(item) + result
+
   count = @left(item)
   for edit portion in @portions {
     if portion.item == item and portion.holder is none { portion.holder = :tortoise }
@@ -79,6 +89,9 @@ pub fn Feast.award_tortoise(edit self, item: Item) -> Size {
 
 // The birds have manners, and take one portion if there is one. Returns how many they took.
 pub fn Feast.award_birds(edit self, item: Item) -> Size {
+  claim result == min((old self).left(item), 1)
+  claim @left(item) == (old self).left(item) - result
+
   at = @portions.find_where(portion => portion.item == item and portion.holder is none)
     else return 0
   @portions[at].holder = :birds
@@ -101,4 +114,12 @@ test "the awards add up to what was cooked" (awards: List<(Item, Holder)>, count
   }
 
   expect total + feast.left(counted) == counted.portions
+}
+
+test "a spent portion isn't held again after another award" {
+  var feast = Feast.new()
+  expect feast.award_tortoise(:yam) == 6
+  feast.spend(:yam)
+  expect feast.award_tortoise(:yam) == 0 and feast.award_tortoise(:soup) == 5
+  expect feast.held(:yam) == 5 and feast.won(:yam) == 6 and feast.left(:yam) == 0
 }
