@@ -42,6 +42,12 @@ pub spec fn keeps_awards(was: Feast, now: Feast) -> Bool {
   }
 }
 
+// Every portion is with whoever had it before, or still on the table.
+pub spec fn awards_nothing(was: Feast, now: Feast) -> Bool {
+  now.portions.size == was.portions.size
+    and every at, portion in was.portions { now.portions[at].holder == portion.holder }
+}
+
 pub fn Feast.new() -> Feast {
   claim every portion in result.portions { portion.holder is none }
 

@@ -35,6 +35,10 @@ pub type Game {
   claim every method {
     feast.keeps_awards((old self).feast, @feast) and @name == old @name
   }
+  claim every method { identical(@deal, old @deal) }
+
+  // Only a host's reply awards anything.
+  claim every method except [ask] { feast.awards_nothing((old self).feast, @feast) }
 
 // Why a move can't be made. A refused move changes nothing.
 pub type Refusal = already_settled(Item) | not_food(Item) | not_yours(Item) | no_chore
@@ -53,7 +57,12 @@ pub data Exchange {
 // they cost.
 pub data Departure { shirked: List<Item>, reclaimed: List<Bird> }
 
-pub fn Game.new(name: Phrase, dealt: Deal) -> Game { Game { name, deal: dealt } }
+pub fn Game.new(name: Phrase, dealt: Deal) -> Game {
+  claim result.name == name
+  claim every portion in result.feast.portions { portion.holder is none }
+
+  Game { name, deal: dealt }
+}
 
 pub fn Game.is_over(self) -> Bool { @turns_left == 0 }
 
