@@ -34,6 +34,14 @@ pub type Flock { attitudes: [Attitude; bird_count] = [Attitude {}; bird_count] }
     }
   }
 
+// No feather is lent again, and only a bird that has become suspicious has taken any back.
+pub spec fn reclaims_fairly(was: Flock, now: Flock) -> Bool {
+  every bird: Bird {
+    now.of(bird).feathers == was.of(bird).feathers
+      or (now.of(bird).feathers < was.of(bird).feathers and now.of(bird).wariness >= suspicious_at)
+  }
+}
+
 pub fn Flock.new() -> Flock { Flock {} }
 
 pub fn Flock.of(self, bird: Bird) -> Attitude { @attitudes[Int(bird)] }
@@ -43,6 +51,12 @@ pub fn Flock.feathers(self) -> Int { @attitudes.sum(attitude => attitude.feather
 
 // Any alarm that leaves a bird suspicious costs one of its feathers. Returns whether this one did.
 pub fn Flock.alarm(edit self, bird: Bird, amount: Size) -> Bool {
+  claim @of(bird).wariness == (old self).of(bird).wariness + amount
+  claim @of(bird).feathers == (old self).of(bird).feathers - Int(result)
+  claim result
+    == (amount > 0 and @of(bird).wariness >= suspicious_at and (old self).of(bird).feathers > 0)
+  claim every other: Bird { other == bird or @of(other) == (old self).of(other) }
+
   edit attitude = @attitudes[Int(bird)]
   attitude.wariness += amount
   if amount == 0 or attitude.mood() != :suspicious or attitude.feathers == 0 { return false }

@@ -40,6 +40,14 @@ pub type Game {
   // Only a host's reply awards anything.
   claim every method except [ask] { feast.awards_nothing((old self).feast, @feast) }
 
+  // Feathers go only to suspicion, and only at a question or on leaving.
+  claim every method { flock.reclaims_fairly((old self).flock, @flock) }
+  claim every method except [ask, leave] {
+    every bird: Bird {
+      @flock.of(bird).feathers == (old self).flock.of(bird).feathers
+    }
+  }
+
 // Why a move can't be made. A refused move changes nothing.
 pub type Refusal = already_settled(Item) | not_food(Item) | not_yours(Item) | no_chore
 
@@ -57,9 +65,17 @@ pub data Exchange {
 // they cost.
 pub data Departure { shirked: List<Item>, reclaimed: List<Bird> }
 
+// The list names each bird once for each feather that it has taken back.
+spec fn lists_lost_feathers(reclaimed: [Bird], was: Flock, now: Flock) -> Bool {
+  every bird: Bird {
+    reclaimed.count(each => each == bird) == was.of(bird).feathers - now.of(bird).feathers
+  }
+}
+
 pub fn Game.new(name: Phrase, dealt: Deal) -> Game {
   claim result.name == name
   claim every portion in result.feast.portions { portion.holder is none }
+  claim every bird: Bird { result.flock.of(bird).feathers == flock.feathers_lent }
 
   Game { name, deal: dealt }
 }
@@ -86,6 +102,15 @@ pub fn Game.ask(edit self, asked: Question) -> Exchange {
     every at, was in (old self).feast.portions {
       if was.holder is none and was.item.is_prize() { @feast.portions[at].holder != :tortoise }
     }
+  }
+
+  // It costs at most one of each bird's feathers, and reports just those.
+  claim every each: Bird {
+    @flock.of(each).feathers >= (old self).flock.of(each).feathers - 1
+  }
+
+  claim if succeeds {
+    lists_lost_feathers(result.reclaimed, (old self).flock, @flock)
   }
 
   if @feast.left(asked.item) == 0 { fail Refusal.already_settled(asked.item) }
@@ -201,6 +226,13 @@ pub fn Game.listen(edit self) {
 
 // Ends the feast. Each chore that is still owed alarms every bird.
 pub fn Game.leave(edit self) -> Departure {
+  claim @is_over() and @feast == old @feast
+  claim result.shirked == (old self).chores_owed()
+  claim lists_lost_feathers(result.reclaimed, (old self).flock, @flock)
+
+  // A guest who has done his chores leaves with all the feathers that he had.
+  claim if result.shirked.is_empty() { @flock == old @flock }
+
   shirked = @chores_owed()
   var reclaimed = List<Bird>()
   for bird in Bird.all {

@@ -135,3 +135,19 @@ test "a win or a shirked chore that leaves a bird suspicious costs a feather" {
   expect state.leave() == Departure { shirked: [:pots], reclaimed: [:eagle, :dove] }
   expect state.is_over() and state.flock.feathers() == 7
 }
+
+test "each chore that is shirked alarms every bird, and can cost both of its feathers" {
+  (owed, wariness, feathers) = each(
+    (0, [0, 1, 3, 5, 7], [2, 2, 2, 2, 1]),
+    (1, [2, 3, 5, 7, 9], [2, 2, 2, 1, 0]),
+    (2, [4, 5, 7, 9, 11], [2, 2, 1, 0, 0]),
+    (3, [6, 7, 9, 11, 13], [2, 1, 0, 0, 0]),
+  )
+  var state = named("nobody")
+  for at, amount in [0, 1, 3, 5, 7] { _ = state.flock.alarm(Bird.all[at], amount) }
+  chores = [Item.pots, :water, :floor]
+  for chore in chores[..owed] { _ = state.feast.award_tortoise(chore) }
+  expect state.leave().shirked == chores[..owed]
+  expect state.wariness() == wariness
+  expect Bird.all.map(bird => Int(state.flock.of(bird).feathers)) == feathers
+}
