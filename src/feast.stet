@@ -48,6 +48,11 @@ pub spec fn awards_nothing(was: Feast, now: Feast) -> Bool {
     and every at, portion in was.portions { now.portions[at].holder == portion.holder }
 }
 
+// Tortoise holds one portion less of the item, and as much as before of all else.
+pub spec fn spends_one(was: Feast, now: Feast, spent: Item) -> Bool {
+  every item: Item { now.held(item) == was.held(item) - Int(item == spent) }
+}
+
 pub fn Feast.new() -> Feast {
   claim every portion in result.portions { portion.holder is none }
 
@@ -73,8 +78,7 @@ fn Portion.is_held(self, item: Item) -> Bool {
 
 pub fn Feast.spend(edit self, item: Item) {
   proved require @held(item) > 0
-  claim @held(item) == (old self).held(item) - 1
-  claim every other: Item { other == item or @held(other) == (old self).held(other) }
+  claim spends_one(old self, self, item)
 
   at = @portions.find_where(portion => portion.is_held(item)) else panic("one is held")
   @portions[at].is_spent = true

@@ -190,7 +190,10 @@ pub fn Game.burden_with(self, prize: Item) -> Item? {
 
 // Gives a bird one of Tortoise's portions, which takes no turn. Returns whether it's the favorite.
 pub fn Game.share(edit self, dish: Item, bird: Bird) -> Bool {
+  claim succeeds == (dish.kind == :dish and (old self).feast.held(dish) > 0)
   claim if fails { identical(self, old self) }
+  claim if succeeds { feast.spends_one((old self).feast, @feast, dish) }
+  claim @turns_left == old @turns_left
 
   if dish.kind != :dish { fail Refusal.not_food(dish) }
   if @feast.held(dish) == 0 { fail Refusal.not_yours(dish) }
@@ -200,14 +203,29 @@ pub fn Game.share(edit self, dish: Item, bird: Bird) -> Bool {
   is_favorite
 }
 
+spec fn Game.owes(self, item: Item) -> Bool { item.kind == :chore and @feast.held(item) > 0 }
+
 pub fn Game.chores_owed(self) -> List<Item> {
+  claim every item: Item { result.has(item) == @owes(item) }
+
   Item.all.filter(item => item.kind == :chore and @feast.held(item) > 0)
 }
 
 // Does the chosen chore, or else the first that is owed, and returns it.
 pub fn Game.work(edit self, chosen: Item?) -> Item {
   require not @is_over()
+  claim if chosen is some(named) { succeeds == (old self).owes(named) }
+  claim if chosen is none {
+    succeeds == any item in Item.all { (old self).owes(item) }
+  }
+
   claim if fails { identical(self, old self) }
+  claim if succeeds {
+    (old self).owes(result) and (chosen is none or chosen == result)
+  }
+
+  claim if succeeds { feast.spends_one((old self).feast, @feast, result) }
+  claim if succeeds { @turns_left == old @turns_left - 1 }
 
   chore =
     @chores_owed().first_where(owed => chosen is none or chosen == owed) else fail Refusal.no_chore
@@ -220,6 +238,7 @@ pub fn Game.work(edit self, chosen: Item?) -> Item {
 // Eavesdropping changes nothing but the time.
 pub fn Game.listen(edit self) {
   require not @is_over()
+  claim identical(self, Game { ..old self, turns_left: old @turns_left - 1 })
 
   @turns_left -= 1
 }
