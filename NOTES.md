@@ -6,6 +6,8 @@
 - The spec doesn't say where "a name could grammatically stand". Here that is the whole subject or
   object that says who gets something. Part of a longer phrase isn't ("nobody at all"), and nor is
   the subject of a plural verb ("all of you deserve it").
+- Should a plural name be able to slip a chore? "All of you may eat the yam" wins the yam, but a name
+  can't stand in "All of you have to fetch the water". Here grammar decides, so the birds fetch it.
 
 ## Rules that must always hold
 1. I win something only when a host says my name word for word, where a name could stand.

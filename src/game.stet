@@ -82,6 +82,10 @@ pub fn Game.new(name: Phrase, dealt: Deal) -> Game {
 
 pub fn Game.is_over(self) -> Bool { @turns_left == 0 }
 
+spec fn Game.comes_with(self, prize: Item, burden: Item) -> Bool {
+  prize.is_prize() and @deal.burdens.get(prize) == burden and @feast.left(burden) > 0
+}
+
 pub fn Game.ask(edit self, asked: Question) -> Exchange {
   require not @is_over()
   claim fails == ((old self).feast.left(asked.item) == 0)
@@ -94,6 +98,19 @@ pub fn Game.ask(edit self, asked: Question) -> Exchange {
         (@feast.portions[at].holder == :tortoise) == reading.gives(result.reply, was.item, @name)
       }
     }
+  }
+
+  // The reply speaks of what was asked, and then of any open burden that comes with it.
+  claim if succeeds { result.reply.answer.item == asked.item }
+  claim if succeeds {
+    every item: Item {
+      (result.reply.afterthought?.item == item) == (old self).comes_with(asked.item, item)
+    }
+  }
+
+  // If the prize went to his name, the burden is said of the same words.
+  claim if succeeds and sentence.name_stands(result.reply.answer, @name) {
+    if result.reply.afterthought is some(more) { more.who == @name }
   }
 
   // The bird who was asked answers, and if it was wary, it gives him no prize.
