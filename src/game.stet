@@ -220,7 +220,7 @@ pub fn Game.share(edit self, dish: Item, bird: Bird) -> Bool {
   is_favorite
 }
 
-spec fn Game.owes(self, item: Item) -> Bool { item.kind == :chore and @feast.held(item) > 0 }
+pub spec fn Game.owes(self, item: Item) -> Bool { item.kind == :chore and @feast.held(item) > 0 }
 
 pub fn Game.chores_owed(self) -> List<Item> {
   claim every item: Item { result.has(item) == @owes(item) }

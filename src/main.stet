@@ -5,6 +5,8 @@ import unicode
 import unicode/wrapping
 import ./command { Command }
 import ./deal
+import ./feast
+import ./flock
 import ./game { Game }
 import ./guide
 import ./naming
@@ -20,6 +22,14 @@ data Options {
 Options is cli.Cli { seed as "--seed N" }
 
 const page_width = 78
+
+// There is one game, and only the answer to a typed line makes a move in it, until Tortoise leaves.
+claim before Game.new(_, _) { not Game.new called }
+claim before Game.leave(_) { not Game.leave called }
+claim never uses Game.ask except [respond]
+claim never uses Game.share except [respond]
+claim never uses Game.work except [respond]
+claim never uses Game.listen except [respond]
 
 // Prints each line wrapped to the page, keeping its indent. A line that fits is left as it is.
 fn show(text: Str) {
@@ -66,7 +76,42 @@ fn perform(edit state: Game, move: Command) -> Text? {
   }
 }
 
+spec fn changes_game(move: Command, state: Game) -> Bool {
+  match move {
+    :ask(asked) => state.feast.left(asked.item) > 0
+    :share(dish, _) => dish.kind == :dish and state.feast.held(dish) > 0
+    :work(some(chore)) => state.owes(chore)
+    :work(none) => any chore in feast.Item.all { state.owes(chore) }
+    :listen(_) => true
+    :see_table | :see_hosts | :help | :leave => false
+  }
+}
+
 fn respond(edit state: Game, line: Str) -> Text? {
+  // A line that isn't understood costs nothing, and play goes on.
+  claim if command.read(line, old state.name) fails _ {
+    identical(state, old state) and result is not none
+  }
+
+  // Nor does a refused move or a look around. A gift takes no turn, and any other move takes one.
+  claim if command.read(line, old state.name) returns move {
+    if changes_game(move, old state) {
+      state.turns_left == old state.turns_left - Int(move is not :share(_, _))
+    } else {
+      identical(state, old state)
+    }
+  }
+
+  claim if command.read(line, old state.name) returns move { (result is none) == (move is :leave) }
+
+  // Whatever is typed, only a question awards anything, and the rules of the game hold.
+  claim if command.read(line, old state.name) returns move and move is not :ask(_) {
+    feast.awards_nothing(old state.feast, state.feast)
+  }
+
+  claim feast.keeps_awards(old state.feast, state.feast)
+  claim flock.reclaims_fairly(old state.flock, state.flock)
+
   perform(edit state, command.read(line, state.name)) catch e {
     match e {
       command.Incomplete(reason) => narration.incomplete(reason)

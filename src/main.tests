@@ -66,6 +66,28 @@ test "the first hint for a name that no host uses is a question that wins" with 
   expect printed.contains("Questions that won't win again: Who is it for?")
 }
 
+test "a refused line says why, and leaves the rest of the game as it was" with scenarios {
+  (line, reason) = each(
+    ("Eagle, how are you?", "The hosts only talk about the feast."),
+    ("Dove, is the fish or the goat for nobody?", "One thing at a time: goat or fish?"),
+    ("Nice soup, Weaver!", "What about the pepper soup?"),
+    ("share yam", "Share what, and with whom?"),
+    ("listen", "Listen to whom?"),
+    ("Dove, is the yam for nobody?", "Every portion of the pounded yam has been awarded"),
+    ("give Dove the water", "Only food and drink can be shared."),
+    ("give Dove the soup", "You have none of the pepper soup to give."),
+    ("sweep", "You owe no such chore"),
+  )
+
+  // The last question names no host, so it shows whether Hornbill is still being addressed.
+  (first, last) = ("Hornbill, who deserves the yam?", "May I have the soup?")
+  status = "[11 turns, 10 feathers"
+  plain = transcript(["Nobody", first, last])
+  interrupted = transcript(["Nobody", first, line, last])
+  expect interrupted.count(status) == 2 and interrupted.contains("] {reason}")
+  expect interrupted.split_text(status).last() == plain.split_text(status).last()
+}
+
 test "any line gets an answer, under any name" (name: Text, opener: Bool, lines: List<Text>) {
   chosen = naming.read(if opener { "the {name}" } else { name }) catch _ { phrase.of("nobody") }
   var state = Game.new(chosen, deal.from_seed(0))
