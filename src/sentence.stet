@@ -29,13 +29,7 @@ pub fn burden_angle(item: Item) -> Angle? {
 pub type Position = subject | object
 
 // A sentence that gives `item` to `who`. Its words are `before`, then `who`, then `after`.
-pub data Sentence {
-  item: Item,
-  before: List<Text>,
-  who: Phrase,
-  after: List<Text>,
-  has_plural_verb: Bool,
-}
+pub data Sentence { item: Item, before: List<Text>, who: Phrase, after: List<Text> }
 
 // Puts the item's words into a form from Angle's table.
 pub fn fill(form: Str, item: Item) -> Text {
@@ -59,8 +53,15 @@ pub fn compose(angle: Angle, position: Position, item: Item, speaking_of: Phrase
     (_, none) => Text(word)
   })
 
-  has_plural_verb = is_plural and rest.has('/')
-  Sentence { item, before: phrase.of(before).words, who, after, has_plural_verb }
+  Sentence { item, before: phrase.of(before).words, who, after }
+}
+
+const plural_verbs: List<Text> = Angle.all.flat_map(angle => {
+  angle.as_subject.words().filter_map(word => word.cut('/').1.map(plural => Text(plural)))
+})
+
+fn Sentence.has_plural_verb(self) -> Bool {
+  @after.first() is some(verb) and plural_verbs.has(verb)
 }
 
 pub fn Sentence.words(self) -> List<Text> { @before + @who.words + @after }
@@ -87,7 +88,7 @@ pub type Fit =
 pub spec fn name_stands(sentence: Sentence, name: Phrase) -> Bool {
   sentence.who.words.size == name.words.size
     and (every at in 0..name.words.size { sentence.who.words[at] == name.words[at] })
-    and not sentence.has_plural_verb
+    and sentence.after.first() is not some("get" | "stand" | "have" | "deserve")
 }
 
 pub fn Sentence.fit(self, name: Phrase) -> Fit {
@@ -99,7 +100,7 @@ pub fn Sentence.fit(self, name: Phrase) -> Fit {
   }
 
   if @who.words == name.words {
-    return if @has_plural_verb { :wrong_number } else { :stands }
+    return if @has_plural_verb() { :wrong_number } else { :stands }
   }
 
   if words.has_run(@who.words, name.words) { return :inside_phrase }

@@ -48,3 +48,63 @@ test "a name stands just where the same sentence could be said of Tortoise" {
   could_be_a_name = of_tortoise.replace("tortoise", who) == said.words().join(" ")
   expect (said.fit(phrase.of(who)) == :stands) == could_be_a_name
 }
+
+// What follows a subject in each form of sentence, written by hand for one person and for several.
+table predicates(angle: Angle) -> (Item, Str, Str) {
+  :owner      => (:yam, "gets the pounded yam", "get the pounded yam")
+  :permission => (:mat, "may sit on the shady mat before the toast", "may sit on the shady mat before the toast")
+  :order      => (:goat, "stands first in line for the goat meat", "stand first in line for the goat meat")
+  :spare      => (:wine, "can have the palm wine if it is going spare", "can have the palm wine if it is going spare")
+  :promise    => (:stool, "has been promised the carved stool", "have been promised the carved stool")
+  :merit      => (:fish, "deserves the smoked fish", "deserve the smoked fish")
+  :duty       => (:pots, "has to wash the pots", "have to wash the pots")
+  :fault      => (:honey, "must answer for the missing honey", "must answer for the missing honey")
+}
+
+// These two tests are told each phrase's number, so they don't rely on the game's guess at it.
+test "a singular subject gets the verb that a name would, and stands" {
+  who = each(
+    "nobody",
+    "everybody",
+    "someone else",
+    "the next guest",
+    "the guest of honor",
+    "whoever is hungry",
+    "each of you",
+    "one of the birds",
+    "the one who asks",
+    "the princess",
+  )
+  angle = each(Angle.all)
+  (item, of_one, _) = predicates(angle)
+  said = say(angle, :subject, item, who)
+  expect said.words().join(" ") == "{who} {of_one}"
+  expect said.fit(phrase.of(who)) == :stands
+}
+
+test "a plural subject gets a plural verb, and stands only if a name would get the same" {
+  who = each("you", "all of you", "both of us", "our guests", "those who wait", "the children")
+  angle = each(Angle.all)
+  (item, of_one, of_several) = predicates(angle)
+  said = say(angle, :subject, item, who)
+  expect said.words().join(" ") == "{who} {of_several}"
+  expect said.fit(phrase.of(who)) == if of_several == of_one { Fit.stands } else { :wrong_number }
+}
+
+test "a name stands as an object, whatever its number" {
+  who = each("nobody", "all of you")
+  angle = each(Angle.all)
+  (item, expected) = match angle {
+    :owner => (Item.yam, "The pounded yam is for {who}.")
+    :permission => (Item.wine, "I allow {who} to drink the palm wine.")
+    :order => (Item.goat, "I am about to offer the goat meat to {who}.")
+    :spare => (Item.soup, "If the pepper soup is going spare I leave it to {who}.")
+    :promise => (Item.stool, "I am saving the carved stool for {who}.")
+    :merit => (Item.fish, "The smoked fish rightly belongs to {who}.")
+    :duty => (Item.floor, "I expect {who} to sweep the floor.")
+    :fault => (Item.calabash, "I blame {who} for the cracked calabash.")
+  }
+
+  said = say(angle, :object, item, who)
+  expect said.text() == expected and said.fit(phrase.of(who)) == :stands
+}
