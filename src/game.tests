@@ -100,6 +100,15 @@ test "a name that no host uses can be put in a bird's beak, at a price" {
   expect state.feast.won(:yam) == 6 and state.wariness() == [1, 3, 1, 4, 1]
 }
 
+test "a claim follows the number of the whole name, and not of its last word" {
+  var one = named("the guest everybody loves"), two = named("the guest and his wife")
+  expect one.hear("Weaver, is the fish for the guest everybody loves?")
+    == "The guest everybody loves gets the smoked fish."
+  expect two.hear("Weaver, is the fish for the guest and his wife?")
+    == "The guest and his wife get the smoked fish."
+  expect one.feast.won(:fish) == 4 and two.feast.won(:fish) == 0
+}
+
 test "Parrot repeats the last phrase that was spoken" {
   var state = named("the guest of honor")
   expect state.hear("Parrot, who gets the yam?") == "Everybody gets the pounded yam."

@@ -40,6 +40,7 @@ pub fn speakers(name: Phrase) -> List<Bird> {
 
 expect read("My name is EVERYBODY!") == phrase.of("everybody")
 expect read("The One Who Cooked the Soup").head() == "one"
+expect read("The Guest Under the Stool").head() == "guest"
 expect read("Call me Ishmael") fails :not_a_phrase
 expect read("I am") fails :not_a_phrase
 expect read("The Pepper Soup") fails :already_here

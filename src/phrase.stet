@@ -15,6 +15,9 @@ const quantifiers = "all both most many several none one either neither whicheve
 const relatives = "who whom that whoever whichever you i we"
 const links = "of in at on with without from to for by beside behind near who whom that and or"
 const finite_verbs = "is are am was were has have gets may can will must shall should does"
+const places = "under over above below among around across outside inside after before here there"
+const numbers = "two three four five six seven eight nine ten eleven twelve few many some rest"
+const irregular_plurals = "people children folk men women geese mice oxen"
 
 // For a phrase that is written in the program, in lower case.
 pub fn of(text: Str) -> Phrase { Phrase { words: text.words().map(word => Text(word)) } }
@@ -42,15 +45,37 @@ pub fn Phrase.head(self) -> Str {
 
   if is_among(@words[0], pronouns) { return @words[0] }
   length = @words[1..].find_where(word => is_among(word, links)) else @words.size - 1
+
+  // In "whichever guest asks", no small word comes between the noun and its verb.
+  if @words[0] == "whichever" { return @words[min(length, 1)] }
+  for at in 2..=length {
+    if opens_description(@words[at]) { return @words[at - 1] }
+  }
+
   @words[length]
+}
+
+// After a noun, as in "the guest under the trees" or "the guest everybody loves".
+fn opens_description(word: Str) -> Bool {
+  is_among(word, places) or is_among(word, pronouns) or is_among(word, "whose which i we they")
+}
+
+// As in "the guest and his wife". "Our guest and friend" is one person.
+fn Phrase.joins_two(self) -> Bool {
+  at = @words.find_where(word => is_among(word, links) or opens_description(word)) else return false
+  next = @words.get(at + 1) else return false
+  @words[at] == "and" and is_among(next, "the a an my our your his her their you me i")
 }
 
 // Whether its verb is plural, as in "all of you deserve" and "you deserve".
 pub fn Phrase.is_plural(self) -> Bool {
   first = @words.first() else return false
+  if @words is ["many", "a" | "an", ..] { return false }
   head = @head()
   is_among(first, "all both most many several these those you")
-    or is_among(head, "some rest two three people children folk men women")
+    or @joins_two()
+    or is_among(head, numbers)
+    or is_among(head, irregular_plurals)
     or (head.ends_with("s") and not ["ss", "us", "'s"].any(end => head.ends_with(end)))
 }
 

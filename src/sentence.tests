@@ -74,6 +74,13 @@ test "a singular subject gets the verb that a name would, and stands" {
     "one of the birds",
     "the one who asks",
     "the princess",
+    "the guest everybody loves",
+    "the guest whose shell shines",
+    "the guest under the trees",
+    "whichever guest asks",
+    "many a guest",
+    "our guest and friend",
+    "the guest with a drum and a flute",
   )
   angle = each(Angle.all)
   (item, of_one, _) = predicates(angle)
@@ -83,7 +90,23 @@ test "a singular subject gets the verb that a name would, and stands" {
 }
 
 test "a plural subject gets a plural verb, and stands only if a name would get the same" {
-  who = each("you", "all of you", "both of us", "our guests", "those who wait", "the children")
+  who = each(
+    "you",
+    "all of you",
+    "both of us",
+    "our guests",
+    "those who wait",
+    "the children",
+    "the guest and his wife",
+    "the guests under the tree",
+    "the guests i like",
+    "the guests here",
+    "the outside guests",
+    "whichever guests are last",
+    "the four of you",
+    "a few",
+    "the geese",
+  )
   angle = each(Angle.all)
   (item, of_one, of_several) = predicates(angle)
   said = say(angle, :subject, item, who)
