@@ -100,6 +100,17 @@ pub fn Game.ask(edit self, asked: Question) -> Exchange {
     }
   }
 
+  // The readings, from which the story is told, report all that changed hands.
+  claim if succeeds {
+    reading.reports(result.readings, result.reply, @name, (old self).feast, @feast)
+  }
+
+  claim if succeeds {
+    every at, was in (old self).feast.portions {
+      if not reading.speaks_of(result.reply, was.item) { @feast.portions[at] == was }
+    }
+  }
+
   // The reply speaks of what was asked, and then of any open burden that comes with it.
   claim if succeeds { result.reply.answer.item == asked.item }
   claim if succeeds {

@@ -20,12 +20,40 @@ pub spec fn gives(reply: Reply, item: Item, name: Phrase) -> Bool {
     or (reply.afterthought is some(more) and more.item == item and sentence.name_stands(more, name))
 }
 
+pub spec fn speaks_of(reply: Reply, item: Item) -> Bool {
+  reply.answer.item == item or reply.afterthought?.item == item
+}
+
+// The reading says truly who got its item, and how many portions.
+pub spec fn is_true(heard: Reading, name: Phrase, was: Feast, now: Feast) -> Bool {
+  item = heard.sentence.item
+  (heard.fit == :stands) == sentence.name_stands(heard.sentence, name)
+    and now.left(item) == was.left(item) - heard.portions
+    and now.held(item) == was.held(item) + if heard.fit == :stands { heard.portions } else { 0 }
+}
+
+// There is a true reading of each sentence, in the order that they were spoken.
+pub spec fn reports(
+  readings: [Reading],
+  reply: Reply,
+  name: Phrase,
+  was: Feast,
+  now: Feast,
+) -> Bool {
+  readings.size == 1 + Int(reply.afterthought is not none)
+    and readings[0].sentence == reply.answer
+    and (reply.afterthought is none or reply.afterthought == readings[1].sentence)
+    and every heard in readings { is_true(heard, name, was, now) }
+}
+
 // Returns a reading for each sentence, with the answer's first.
 pub fn settle_reply(edit laid: Feast, reply: Reply, name: Phrase) -> List<Reading> {
   proved require reply.afterthought?.item != reply.answer.item
-  claim result.size == if reply.afterthought is none { 1 } else { 2 }
-  claim result[0].sentence == reply.answer
-  claim if reply.afterthought is some(more) { result[1].sentence == more }
+  claim reports(result, reply, name, old laid, laid)
+  claim every at, was in (old laid).portions {
+    if not speaks_of(reply, was.item) { laid.portions[at] == was }
+  }
+
   claim feast.keeps_awards(old laid, laid)
   claim every at, was in (old laid).portions {
     if was.holder is none {
@@ -40,7 +68,7 @@ pub fn settle_reply(edit laid: Feast, reply: Reply, name: Phrase) -> List<Readin
 
 // The reading with the name comes first. If it holds, the ordinary one has nothing left to award.
 fn settle(edit laid: Feast, said: Sentence, name: Phrase) -> Reading {
-  claim result.sentence == said and (result.fit == :stands) == sentence.name_stands(said, name)
+  claim result.sentence == said and is_true(result, name, old laid, laid)
   claim feast.keeps_awards(old laid, laid)
 
   claim every at, was in (old laid).portions {
