@@ -106,6 +106,10 @@ pub fn Game.ask(edit self, asked: Question) -> Exchange {
   }
 
   claim if succeeds {
+    every heard in result.readings { heard.fit != :stands or heard.portions > 0 }
+  }
+
+  claim if succeeds {
     every at, was in (old self).feast.portions {
       if not reading.speaks_of(result.reply, was.item) { @feast.portions[at] == was }
     }

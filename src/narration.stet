@@ -63,6 +63,16 @@ fn as_named(heard: Reading) -> Text {
 }
 
 fn outcome(heard: Reading) -> Text {
+  claim if heard.fit != :stands {
+    not result.starts_with("\"That's me!\"") and not result.starts_with("Every head")
+  } else if heard.sentence.item.is_prize() {
+    result.starts_with("\"That's me!\"")
+  } else {
+    result.starts_with("Every head turns to you.")
+  }
+
+  claim (result == "Nothing changes hands.") == (heard.fit != :stands and heard.portions == 0)
+
   item = heard.sentence.item
   if heard.fit == :stands { return won(item, heard.portions) }
   if heard.portions == 0 { return "Nothing changes hands." }
