@@ -36,6 +36,9 @@ pub type Game {
     feast.keeps_awards((old self).feast, @feast) and @name == old @name
   }
   claim every method { identical(@deal, old @deal) }
+  claim every method {
+    every angle in (old self).spent_angles { @spent_angles.has(angle) }
+  }
 
   // Only a host's reply awards anything.
   claim every method except [ask] { feast.awards_nothing((old self).feast, @feast) }
@@ -129,11 +132,19 @@ pub fn Game.ask(edit self, asked: Question) -> Exchange {
   }
 
   // The bird who was asked answers, and if it was wary, it gives him no prize.
-  claim if succeeds and asked.bird is some(named) { result.bird == named }
+  claim if succeeds {
+    result.bird == (asked.bird else old @addressed) and @addressed == result.bird
+  }
+
   claim if succeeds and (old self).flock.of(result.bird).wariness >= flock.wary_at {
     every at, was in (old self).feast.portions {
       if was.holder is none and was.item.is_prize() { @feast.portions[at].holder != :tortoise }
     }
+  }
+
+  // A way of asking that wins a prize is remembered, and never wins another.
+  claim if succeeds and asked.item.is_prize() and reading.gives(result.reply, asked.item, @name) {
+    not (old self).spent_angles.has(asked.angle) and @spent_angles.has(asked.angle)
   }
 
   // It costs at most one of each bird's feathers, and reports just those.
