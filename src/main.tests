@@ -1,11 +1,15 @@
 // These tests play the real program on a simulated machine.
+import random
 import server/scenarios { run_command }
+import ./hosts { Bird }
+import ./referee { Move, Referee }
+import ./sentence { Angle }
 
 // Plays the lines, and returns what was printed, with its wrapping undone.
-fn transcript(lines: [Str]) -> Text {
+fn transcript(lines: [Str], seed: Int = 1) -> Text {
   var printed = ""
   scenarios.run(main, autostart: false, () => {
-    result = run_command("--seed 1", input: lines.join("\n"))
+    result = run_command("--seed {seed}", input: lines.join("\n"))
     expect result.exit_code == 0 and result.stderr == ""
     printed = result.stdout.words().list().join(" ")
   })
@@ -96,5 +100,70 @@ test "any line gets an answer, under any name" (name: Text, opener: Bool, lines:
     if state.is_over() { break }
     response = respond(edit state, line) else break
     expect not response.is_empty() and not response.has(0x1b)
+  }
+}
+
+// Plays the moves, has the referee check all that is printed, and returns the ending.
+fn refereed(name: Str, offer: Str, seed: Int, moves: [Move]) -> Text {
+  printed = transcript([name, moves.map(move => move.line(offer)).join("\n")], seed)
+  (played, some(ending)) = printed.cut_text("The feast is over") else panic("every feast ends")
+  prompts = played.split('[').list()[1..]
+  var judge = Referee.new(name, deal.from_seed(seed))
+  for at, prompt in prompts {
+    (status, some(answer)) = prompt.cut(']') else panic("the status is in brackets")
+    expect status == judge.status() and judge.turns > 0
+    if moves.get(at) is some(move) { judge.follow(move, answer.trim()) }
+  }
+
+  expect judge.turns == 0 or prompts.size == moves.size + 1
+  judge.follow_ending(ending)
+  ending
+}
+
+fn random_move(edit rng: random.Rng) -> Move {
+  bird = Bird.all[rng.below(5)]
+  item = feast.Item.all[rng.below(12)]
+  match rng.below(14) {
+    0 => :work
+    1 => :listen(bird)
+    2 => :look
+    3 => :mumble
+    4..=7 => :share(item, bird)
+    else => {
+      angle = sentence.burden_angle(item) else Angle.all[rng.below(6)]
+      :ask(bird, item, angle, is_leading: rng.below(3) > 0)
+    }
+  }
+}
+
+// Each name, and the words that lead a host to say it.
+const players: List<(Text, Text)> = [
+  ("nobody", "nobody"),
+  ("everybody", "everybody"),
+  ("all of you", "all of us"),
+  ("the next guest", "the next guest"),
+  ("whoever is hungry", "whoever is hungry"),
+  ("a weary traveler", "a weary traveler"),
+  ("me", "you"),
+]
+
+fn random_game(seed: Int) -> Text {
+  var rng = random.new(seed), moves = List<Move>()
+  (name, offer) = players[rng.below(players.size)]
+  for _ in 0..10 + rng.below(30) { moves.push(random_move(edit rng)) }
+  refereed(name, offer, seed, moves)
+}
+
+test "all that a game prints agrees with the referee" (seed: u32) with scenarios {
+  set_time_limit(120s)
+  _ = random_game(seed)
+}
+
+test "the referee's games reach every ending" with scenarios {
+  set_time_limit(120s)
+  var endings = ""
+  for seed in 0..60 { endings.add(random_game(seed)) }
+  for sign in ["at your own door", "on the bedding", "on hoes", "never did", "takes back both"] {
+    expect endings.contains(sign)
   }
 }

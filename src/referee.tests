@@ -1,0 +1,222 @@
+// A plain model of a game. It hears only what the hosts are printed as saying, keeps its own books
+// by NOTES.md and the help, and expects all else that is printed to agree with them.
+import ./deal { Deal }
+import ./feast { Item }
+import ./hosts { Bird }
+import ./phrase
+import ./sentence { Angle, Position }
+import ./words
+
+pub type Move =
+  | ask(Bird, Item, Angle, is_leading: Bool)
+  | share(Item, Bird)
+  | work
+  | listen(Bird)
+  | look
+  | mumble
+
+// `offer` is what a host would say back as the name.
+pub fn Move.line(self, offer: Str) -> Text {
+  match self {
+    :ask(bird, item, angle, is_leading) =>
+      "{bird.label}, {sentence.fill(angle.asks, item)}? {if is_leading { offer } else { "" }}"
+    :share(item, bird) => "share {item.name} with {bird.label}"
+    :work => "work"
+    :listen(bird) => "listen to {bird.label}"
+    :look => "table"
+    :mumble => "What a day, Dove!"
+  }
+}
+
+pub type Referee {
+  name: Text,
+  dealt: Deal,
+  pub readonly turns: Int = 12,
+  left: List<Int> = [6, 5, 5, 4, 4, 1, 1, 1, 1, 1, 1, 1],
+  held: List<Int> = List.filled(12, 0),
+  wariness: List<Int> = List.filled(5, 0),
+  feathers: List<Int> = List.filled(5, 2),
+  winning_angles: List<Angle> = [],
+}
+
+pub fn Referee.new(name: Str, dealt: Deal) -> Referee { Referee { name, dealt } }
+
+pub fn Referee.status(self) -> Text {
+  birds = Bird.all.map(bird => {
+    level = @wariness[Int(bird)]
+    mark = if level >= 7 { "!" } else if level >= 4 { "?" } else { "" }
+    "{bird.label} {level}{mark}"
+  })
+
+  feathers = @feathers.sum().with_noun("feather", "feathers")
+  "{@turns.with_noun("turn", "turns")}, {feathers} | {birds.join(", ")}"
+}
+
+pub fn Referee.follow(edit self, move: Move, printed: Str) {
+  match move {
+    :ask(bird, item, angle, is_leading) => @follow_question(bird, item, angle, is_leading, printed)
+    :share(item, bird) => @follow_gift(item, bird, printed)
+    :work => @follow_work(printed)
+    :listen(bird) => {
+      expect printed.contains(bird.label)
+      for who in Angle.all.filter_map(angle => bird.habit(angle)) {
+        expect words.has_run(words.split(printed), who.words)
+      }
+
+      @turns -= 1
+    }
+    :look => @check_table(printed)
+    :mumble => expect printed.starts_with("The hosts only talk about the feast.")
+  }
+}
+
+fn Referee.follow_question(
+  edit self,
+  host: Bird,
+  item: Item,
+  angle: Angle,
+  is_leading: Bool,
+  printed: Str,
+) {
+  expect printed.starts_with("You ask {host.label}") == (@left[Int(item)] > 0)
+  if @left[Int(item)] == 0 { return }
+  is_careful = item.is_prize() and (@wariness[Int(host)] >= 4 or @winning_angles.has(angle))
+  expect printed.contains("picking each word with care") == is_careful
+
+  var topics: List<Item> = [item]
+  if @open_burden(item) is some(burden) { topics.push(burden) }
+  speech = printed.split('"').get(1) else panic("the host's words are quoted")
+  sentences = speech.trim_suffix(".").split('.').list()
+  stories = printed.split_text("As meant:").map(story => Text(story))
+  expect sentences.size == topics.size and stories.size == topics.size + 1
+
+  var alarms = List.filled(5, 0)
+  if is_leading { alarms[Int(host)] += 2 }
+  for at, topic in topics {
+    is_his = @settle(topic, words.split(sentences[at]).join(" "), stories[at + 1])
+    if topic.is_prize() and is_careful { expect not is_his }
+    if not topic.is_prize() and @wariness[Int(host)] >= 7 { expect is_his }
+    if not is_his or topic.kind == :chore { continue }
+    for bird in Bird.all {
+      alarms[Int(bird)] += if @dealt.favorites.get(bird) == topic { 3 } else { 1 }
+    }
+
+    if topic.is_prize() {
+      alarms[Int(host)] += 1
+      @winning_angles.push(angle)
+    }
+  }
+
+  for bird in Bird.all { @alarm(bird, [alarms[Int(bird)]], printed) }
+  @turns -= 1
+}
+
+// Returns whether the item goes to the name, as it does if the same could be said of Tortoise.
+fn Referee.settle(edit self, item: Item, said: Str, story: Str) -> Bool {
+  is_his = Angle.all.any(angle => Position.all.any(position => {
+    of_tortoise = sentence.compose(angle, position, item, phrase.of("tortoise")).words().join(" ")
+    of_tortoise.replace("tortoise", @name) == said
+  }))
+
+  means_no_one = said.contains("nobody") or said.contains("no living creature")
+  expect story.contains("No guest is") == means_no_one
+  expect story.contains("That's me!") == (is_his and item.is_prize())
+  expect story.contains("Every head turns to you.") == (is_his and not item.is_prize())
+  expect story.contains("Nothing changes hands.") == (means_no_one and not is_his)
+
+  at = Int(item)
+  if is_his {
+    if item.kind == :dish {
+      expect story.contains("You take {item.label}: {@left[at]} portion")
+    }
+
+    @held[at] = @left[at]
+    @left[at] = 0
+  } else if not means_no_one {
+    @left[at] -= 1
+  }
+
+  is_his
+}
+
+fn Referee.open_burden(self, prize: Item) -> Item? {
+  burden = try @dealt.burdens.get(prize)
+  if @left[Int(burden)] > 0 { burden } else { none }
+}
+
+fn Referee.alarm(edit self, bird: Bird, amounts: [Int], printed: Str) {
+  at = Int(bird)
+  had = @feathers[at]
+  for amount in amounts {
+    @wariness[at] += amount
+    if amount > 0 and @wariness[at] >= 7 and @feathers[at] > 0 { @feathers[at] -= 1 }
+  }
+
+  lost = had - @feathers[at]
+  expect printed.count("{bird.label} leans over and takes back a borrowed") == Int(lost == 1)
+  expect printed.count("{bird.label} leans over and takes back both") == Int(lost == 2)
+}
+
+fn Referee.calm(edit self, bird: Bird, amount: Int) {
+  @wariness[Int(bird)] = max(@wariness[Int(bird)] - amount, 0)
+}
+
+fn Referee.follow_gift(edit self, item: Item, bird: Bird, printed: Str) {
+  can_give = item.kind == :dish and @held[Int(item)] > 0
+  expect printed.starts_with("You pass a portion of {item.label} to {bird.label}") == can_give
+  if not can_give { return }
+  is_favorite = @dealt.favorites.get(bird) == item
+  expect printed.contains("forgives a great deal") == is_favorite
+  @held[Int(item)] -= 1
+  @calm(bird, if is_favorite { 3 } else { 2 })
+}
+
+fn Referee.chores(self) -> List<Item> {
+  [Item.pots, :water, :floor].filter(chore => @held[Int(chore)] > 0)
+}
+
+fn Referee.follow_work(edit self, printed: Str) {
+  expect printed.starts_with("You owe no such chore") == @chores().is_empty()
+  chore = @chores().first() else return
+  expect printed.starts_with("You {chore.label}, slowly")
+  @held[Int(chore)] = 0
+  for bird in Bird.all { @calm(bird, 2) }
+  @turns -= 1
+}
+
+fn Referee.check_table(self, printed: Str) {
+  (open, rest) = printed.cut_text("Yours:")
+  his = rest else ""
+  for item in Item.all {
+    (left, held) = (@left[Int(item)], @held[Int(item)])
+    expect his.contains(item.label) == (held > 0)
+    is_listed = Item.all.any(prize => {
+      prize.is_prize() and @left[Int(prize)] > 0 and (prize == item or @open_burden(prize) == item)
+    })
+
+    expect open.contains(item.label) == is_listed
+    if item.kind == :dish and left > 0 { expect open.contains("{item.label} {left} portion") }
+    if item.kind == :dish and held > 0 { expect his.contains("{item.label} ({held})") }
+  }
+}
+
+pub fn Referee.follow_ending(edit self, printed: Str) {
+  shirked = @chores()
+  for item in Item.all {
+    expect printed.contains("never did {item.label}") == shirked.has(item)
+  }
+
+  for bird in Bird.all { @alarm(bird, List.filled(shirked.size, 2), printed) }
+
+  points = @held[..5].sum() + 4 * @held[5..7].sum()
+  (landing, score) = if @feathers.sum() >= 7 {
+    ("at your own door", points)
+  } else if @wariness[Int(Bird.parrot)] < 7 {
+    ("on the bedding", points / 2)
+  } else {
+    ("on hoes", 0)
+  }
+
+  expect printed.contains("You have {@feathers.sum()} feather")
+  expect printed.contains("land {landing}") and printed.contains(" scores {score}.")
+}
