@@ -13,3 +13,14 @@ test "a command is known by its first word" {
 test "a question mark makes a question" {
   expect meant("Share the soup with whom, Dove?") is :ask(_)
 }
+
+test "each other word for a command does the same" {
+  expect meant(each("quit", "exit")) == :leave
+  expect meant(each("table", "look")) == :see_table
+  expect meant(each("hosts", "birds")) == :see_hosts
+  expect meant("wash") == :work(:pots) and meant("fetch the water") == :work(:water)
+}
+
+test "a line that only begins with a word for leaving doesn't end the feast" {
+  expect meant("Leave the soup for me, Dove") is :ask(_)
+}

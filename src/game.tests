@@ -117,6 +117,14 @@ test "Parrot repeats the last phrase that was spoken" {
   expect state.feast.won(:yam) == 5
 }
 
+test "Parrot repeats an afterthought's phrase, and not the answer's" {
+  var state = named("nobody")
+  _ = state.flock.alarm(:hornbill, flock.suspicious_at)
+  expect state.hear("Hornbill, who deserves the goat?")
+    == "No living creature deserves the goat meat. I expect nobody to wash the pots."
+  expect state.hear("Parrot, who gets the yam?") == "Nobody gets the pounded yam."
+}
+
 test "sharing calms one bird, and costs a portion but no turn" {
   var state = named("nobody")
   expect state.share(:fish, :dove) fails Refusal.not_yours(:fish)

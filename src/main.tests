@@ -70,6 +70,22 @@ test "the first hint for a name that no host uses is a question that wins" with 
   expect printed.contains("Questions that won't win again: Who is it for?")
 }
 
+test "a question that names no host goes to Eagle, and then to the last one asked" with scenarios {
+  unnamed = "Who gets the yam?"
+  printed = transcript(["Nobody", unnamed, "Weaver, who gets the yam?", "listen to Dove", unnamed])
+  expect printed.count("You ask Eagle") == 1 and printed.count("You ask Weaver") == 2
+  expect printed.count("As meant: Every guest is to eat the pounded yam.") == 1
+  expect printed.count("As meant: One of the guests is to eat the pounded yam.") == 2
+}
+
+test "every bird but Eagle and Hornbill can be led" with scenarios {
+  bird = each(Bird.all)
+  is_led = bird is not :eagle | :hornbill
+  printed = transcript(["A Stranger", "{bird.label}, is the yam for a stranger?"])
+  expect printed.contains("You take the pounded yam") == is_led
+  expect printed.contains("never borrows a guest's words") == not is_led
+}
+
 test "a refused line says why, and leaves the rest of the game as it was" with scenarios {
   (line, reason) = each(
     ("Eagle, how are you?", "The hosts only talk about the feast."),
