@@ -104,6 +104,16 @@ fn respond(edit state: Game, line: Str) -> Text? {
 
   claim if command.read(line, old state.name) returns move { (result is none) == (move is :leave) }
 
+  // The move that is made is the one that was typed.
+  claim if command.read(line, old state.name) returns move {
+    match move {
+      :ask(asked) => Game.ask(_, asked) called
+      :share(dish, bird) => Game.share(_, dish, bird) called
+      :work(chore) => Game.work(_, chore) called
+      else => true
+    }
+  }
+
   // Whatever is typed, only a question awards anything, and the rules of the game hold.
   claim if command.read(line, old state.name) returns move and move is not :ask(_) {
     feast.awards_nothing(old state.feast, state.feast)
