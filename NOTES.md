@@ -6,8 +6,8 @@
 - The spec doesn't say where "a name could grammatically stand". Here that is the whole subject or
   object that says who gets something. Part of a longer phrase isn't ("nobody at all"), and nor is
   the subject of a plural verb ("all of you deserve it").
-- Should a plural name be able to slip a chore? "All of you may eat the yam" wins the yam, but a name
-  can't stand in "All of you have to fetch the water". Here grammar decides, so the birds fetch it.
+- Should a plural name be able to slip a chore? "All of you may eat the yam" wins the yam, but a
+  name can't stand in "All of you have to fetch the water". Here grammar decides, and it's slipped.
 
 ## Rules that must always hold
 1. I win something only when a host says my name word for word, where a name could stand.
@@ -21,6 +21,8 @@
 The game's `help` gives the thresholds, the points and what each command costs.
 - A name is any phrase for a person that opens as one does ("the…", "whoever…", "all of…",
   "nobody"). A plain name, a whole sentence, and a host or a thing at the feast are refused.
+- A phrase takes its number from its main noun. "The guest and his wife" is plural, but "our guest
+  and friend" is one person.
 - Case and punctuation don't matter when words are compared.
 - A name takes all that's left of an item. Otherwise the ordinary reading holds: the birds take one
   portion, or nothing if the sentence meant no one.

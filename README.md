@@ -26,19 +26,36 @@ works too, if you can lead a bird into repeating it.
 
 ## What's proved
 - A question wins you what's left of a thing exactly when the reply gives that thing to your name,
-  word for word, as the whole phrase that says who, and without a plural verb. That holds alike for
-  dishes, seats, chores and blame.
-- Once the feast is laid, no portion appears or vanishes, and none that has been awarded is awarded
-  again.
-- A bird who is already wary gives you no dish or seat.
-- An alarm costs at most one of a bird's feathers, and only if it leaves that bird suspicious.
-- A question, gift or chore that is refused changes nothing.
+  word for word, as the whole phrase that says who, and with none of the hosts' plural verbs (get,
+  stand, have, deserve). That holds alike for dishes, seats, chores and blame.
+- You start with nothing, and sharing, working, listening and leaving award nothing.
+- A reply about a prize goes on to the chore or blame that comes with it, unless that's settled. If
+  you won the prize, it's said of the same words, though a plural verb can still let you off.
+- Once the feast is laid, no portion appears or vanishes, none is awarded twice, and none that you
+  have shared is yours again.
+- A bird who is already wary gives you no dish or seat, and no way of asking wins two.
+- You start with two feathers from each bird. No move adds one, and a bird takes one back only if a
+  question or your leaving leaves it suspicious. A question costs at most one for each bird, and
+  leaving costs none if you owe no chore.
+- You can share exactly the food that you hold, and do exactly the chores that you owe. Either uses
+  up one of that thing and nothing else that you hold.
+- A line that isn't understood, is refused or only looks around changes nothing in the game. A gift
+  takes no turn, and a question, a chore or listening takes one.
+- The line that tells what came of a sentence says "That's me!" just when you won a prize, "Every
+  head turns to you" just when you got a burden, and "Nothing changes hands" just when nothing did.
+
+The proofs begin with whatever a line was understood to mean, and end before the story is put
+together and printed. They don't rule out a crash. That no turn is taken after the last one is
+checked as the game runs.
 
 ## What's only tested
-- The English. The place where a name can stand is marked by hand in each form of sentence, and a
-  phrase's number and ordinary sense are guessed from its words, so an unusual name such as The
-  Hungry can get the wrong verb.
-- Understanding what you type, and that the printed story matches what was awarded.
-- How much each move alarms or calms the birds, that no way of asking wins twice, the endings and
-  the score.
+- The English. The place where a name can stand is marked by hand in each form of sentence, and
+  every form is compared with one written out by hand.
+- A phrase's number and ordinary sense, which are guessed from its words. A host can give an unusual
+  name the wrong verb (The Hungry, The Ibis, The Guest Carrying Drums), and the claim then follows
+  the verb that was spoken.
+- Understanding what you type, and the loop that reads lines and prints the answers.
+- What is cooked and dealt, and which phrase each bird comes out with.
+- How much each move alarms or calms the birds, the rest of the story, the table, the endings and
+  the score. A plain referee (src/referee.tests) follows random games from what they print.
 - That careful play gets seven sample names home well fed, and that greed breaks the shell.
