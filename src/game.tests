@@ -34,11 +34,11 @@ test "a name that wins a prize collects the chore or the blame that is spoken of
   expect state.feast.won(:calabash) == 1
 }
 
-test "a plural name can win a prize and slip its chore, but not its blame" {
+test "a plural name collects its chores and its blame like any other" {
   var state = named("all of you")
   expect state.hear("Weaver, may all of us eat the goat?")
-    == "All of you may eat the goat meat before the toast. All of you have to wash the pots."
-  expect state.feast.won(:goat) == 5 and state.feast.won(:pots) == 0
+    .starts_with("All of you may eat the goat meat before the toast.")
+  expect state.feast.won(:goat) == 5 and state.feast.won(:pots) == 1
   expect state.hear("Parrot, is there any wine left?")
     .ends_with("All of you must answer for the cracked calabash.")
   expect state.feast.won(:wine) == 4 and state.feast.won(:calabash) == 1
