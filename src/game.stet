@@ -126,9 +126,16 @@ pub fn Game.ask(edit self, asked: Question) -> Exchange {
     }
   }
 
-  // If the prize went to his name, the burden is said of the same words.
+  // He never wins a prize without the burden that comes with it.
   claim if succeeds and sentence.name_stands(result.reply.answer, @name) {
-    if result.reply.afterthought is some(more) { more.who == @name }
+    if result.reply.afterthought is some(more) { sentence.name_stands(more, @name) }
+  }
+
+  // Nor does he escape any other burden that is spoken of his name.
+  claim if succeeds {
+    every heard in result.readings {
+      if not heard.sentence.item.is_prize() and heard.sentence.who == @name { heard.fit == :stands }
+    }
   }
 
   // The bird who was asked answers, and if it was wary, it gives him no prize.
