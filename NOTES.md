@@ -6,12 +6,11 @@
 - The spec doesn't say where "a name could grammatically stand". Here that is the whole subject or
   object that says who gets something. Part of a longer phrase isn't ("nobody at all"), and nor is
   the subject of a plural verb ("all of you deserve it").
-- Should a plural name be able to slip a chore? "All of you may eat the yam" wins the yam, but a
-  name can't stand in "All of you have to fetch the water". Here grammar decides, and it's slipped.
 
 ## Rules that must always hold
 1. I win something only when a host says my name word for word, where a name could stand.
 2. When a host does say it there, the sentence holds: for chores and blame as much as for food.
+   I never win a prize without the chore or blame that comes with it.
 3. No portion is awarded twice, and none appears or vanishes.
 4. A wary bird never hands me a prize by accident.
 5. A bird takes back a feather only when it is suspicious, and only one that it lent.
@@ -28,6 +27,7 @@ The game's `help` gives the thresholds, the points and what each command costs.
   portion, or nothing if the sentence meant no one.
 - Five of the seven prizes come with a chore or a mishap, which the host hands to the same person in
   a second sentence. Each is settled once, and isn't brought up again.
+- A burden is always worded so that a name can stand in it: "All of you must fetch the water".
 - A win alarms every bird by 1, the speaker by 1 more, and the bird who loves the dish by 2 more.
   Blame alarms every bird by 1. A leading question alarms the bird who is asked by 2.
 - After a way of asking has won, every bird rephrases its answer to it. Birds never rephrase to

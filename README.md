@@ -30,7 +30,7 @@ works too, if you can lead a bird into repeating it.
   stand, have, deserve). That holds alike for dishes, seats, chores and blame.
 - You start with nothing, and sharing, working, listening and leaving award nothing.
 - A reply about a prize goes on to the chore or blame that comes with it, unless that's settled. If
-  you won the prize, it's said of the same words, though a plural verb can still let you off.
+  you won the prize, you get that too. So you do whenever a burden is said of your name.
 - Once the feast is laid, no portion appears or vanishes, none is awarded twice, and none that you
   have shared is yours again.
 - A bird who is already wary gives you no dish or seat, and no way of asking wins two.

@@ -191,6 +191,9 @@ fn Game.reply(self, bird: Bird, asked: Question, is_careful: Bool) -> Reply {
   claim result.answer.item == asked.item
   claim if result.afterthought is some(more) { asked.item.is_prize() and not more.item.is_prize() }
   claim if is_careful and asked.item.is_prize() { not sentence.name_stands(result.answer, @name) }
+  claim if sentence.name_stands(result.answer, @name) and result.afterthought is some(more) {
+    sentence.name_stands(more, @name)
+  }
 
   who = @phrase_in_mind(bird, asked)
   if not asked.item.is_prize() {
@@ -215,12 +218,8 @@ fn Game.phrase_in_mind(self, bird: Bird, asked: Question) -> Phrase {
 fn Game.speak_of_burden(self, bird: Bird, burden: Item, who: Phrase) -> Sentence {
   claim result.item == burden and not burden.is_prize()
 
-  angle = sentence.burden_angle(burden) else panic("only chores and mishaps are burdens")
-  if @flock.of(bird).mood() == :suspicious {
-    return sentence.compose(angle, :object, burden, @name)
-  }
-
-  sentence.compose(angle, bird.position, burden, who)
+  if @flock.of(bird).mood() == :suspicious { return sentence.impose(burden, :object, @name) }
+  sentence.impose(burden, bird.position, who)
 }
 
 // How much warier a bird grows when it hears this.

@@ -37,11 +37,13 @@ test "a name that wins a prize collects the chore or the blame that is spoken of
 test "a plural name collects its chores and its blame like any other" {
   var state = named("all of you")
   expect state.hear("Weaver, may all of us eat the goat?")
-    .starts_with("All of you may eat the goat meat before the toast.")
+    == "All of you may eat the goat meat before the toast. All of you must wash the pots."
   expect state.feast.won(:goat) == 5 and state.feast.won(:pots) == 1
   expect state.hear("Parrot, is there any wine left?")
     .ends_with("All of you must answer for the cracked calabash.")
   expect state.feast.won(:wine) == 4 and state.feast.won(:calabash) == 1
+  expect state.hear("Who will sweep?") == "All of you must sweep the floor."
+  expect state.feast.won(:floor) == 1
 }
 
 test "a burden that has gone to someone else isn't brought up again" {

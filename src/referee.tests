@@ -113,10 +113,11 @@ fn Referee.follow_question(
 
 // Returns whether the item goes to the name, as it does if the same could be said of Tortoise.
 fn Referee.settle(edit self, item: Item, said: Str, story: Str) -> Bool {
-  is_his = Angle.all.any(angle => Position.all.any(position => {
-    of_tortoise = sentence.compose(angle, position, item, phrase.of("tortoise")).words().join(" ")
-    of_tortoise.replace("tortoise", @name) == said
-  }))
+  is_his = said == "{@name} must {item.label}"
+    or Angle.all.any(angle => Position.all.any(position => {
+      of_tortoise = sentence.compose(angle, position, item, phrase.of("tortoise")).words().join(" ")
+      of_tortoise.replace("tortoise", @name) == said
+    }))
 
   means_no_one = said.contains("nobody") or said.contains("no living creature")
   expect story.contains("No guest is") == means_no_one

@@ -37,16 +37,14 @@ pub fn fill(form: Str, item: Item) -> Text {
 }
 
 pub fn compose(angle: Angle, position: Position, item: Item, speaking_of: Phrase) -> Sentence {
-  claim result.item == item
+  claim result.item == item and result.who == in_position(speaking_of, position)
 
   form = if position == :subject { angle.as_subject } else { angle.as_object }
   (before, some(rest)) = fill(form, item).cut_text("WHO") else panic("every form has a WHO")
 
-  // As a subject, "me" becomes "I", which takes the same verbs as a plural.
-  is_speaker = position == :subject and speaking_of.words.first() is some("me" | "i")
-  var who = copy speaking_of
-  if is_speaker { who.words[0] = "i" }
-  is_plural = is_speaker or who.is_plural()
+  // "I" takes the same verbs as a plural.
+  who = in_position(speaking_of, position)
+  is_plural = who.words.first() is some("i") or who.is_plural()
 
   after = rest.words().map(word => match word.cut('/') {
     (singular, some(plural)) => Text(if is_plural { plural } else { singular })
@@ -54,6 +52,25 @@ pub fn compose(angle: Angle, position: Position, item: Item, speaking_of: Phrase
   })
 
   Sentence { item, before: phrase.of(before).words, who, after }
+}
+
+// As a subject, "me" becomes "I".
+fn in_position(who: Phrase, position: Position) -> Phrase {
+  if position == :object or who.words.first() is not some("me") { return who }
+  Phrase { words: ["i"] + who.words[1..] }
+}
+
+// Hands out a burden in words where a name could stand, so that no name slips it by being plural.
+pub fn impose(burden: Item, position: Position, speaking_of: Phrase) -> Sentence {
+  claim result.item == burden and result.who == in_position(speaking_of, position)
+  claim name_stands(result, result.who)
+
+  angle = burden_angle(burden) else panic("only chores and mishaps are burdens")
+  said = compose(angle, position, burden, speaking_of)
+  if not said.has_plural_verb() { return said }
+
+  // Only a chore's verb has a plural. "Have to wash the pots" becomes "must wash the pots".
+  Sentence { ..said, after: ["must"] + phrase.of(burden.label).words }
 }
 
 const plural_verbs: List<Text> = Angle.all.flat_map(angle => {
