@@ -111,6 +111,19 @@ test "a claim follows the number of the whole name, and not of its last word" {
   expect one.feast.won(:fish) == 4 and two.feast.won(:fish) == 0
 }
 
+test "no claim is won or lost by a verb that a host got wrong" {
+  (name, wrong_verb) = each(
+    ("a guest bearing gifts", "get"),
+    ("the guest carrying drums", "get"),
+    ("the ibis", "get"),
+    ("the hungry", "gets"),
+    ("the king and queen", "gets"),
+  )
+  var state = named(name)
+  expect not words.split(state.hear("Weaver, is the fish for {name}?")).has(wrong_verb)
+  if wrong_verb == "get" { expect state.feast.won(:fish) == 4 }
+}
+
 test "Parrot repeats the last phrase that was spoken" {
   var state = named("the guest of honor")
   expect state.hear("Parrot, who gets the yam?") == "Everybody gets the pounded yam."
