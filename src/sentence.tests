@@ -1,3 +1,5 @@
+import ./english
+
 fn say(angle: Angle, position: Position, item: Item, who: Str) -> Sentence {
   compose(angle, position, item, phrase.of(who))
 }
@@ -112,6 +114,17 @@ test "a plural subject gets a plural verb, and stands only if a name would get t
   said = say(angle, :subject, item, who)
   expect said.words().join(" ") == "{who} {of_several}"
   expect said.fit(phrase.of(who)) == if of_several == of_one { Fit.stands } else { :wrong_number }
+}
+
+test "whatever the phrase, a host's verb agrees with it or the host makes it an object" {
+  angle = each(Angle.all)
+  (item, of_one, of_several) = predicates(angle)
+  for sample in english.samples() {
+    said = say(angle, :subject, item, sample.text)
+    if said == say(angle, :object, item, sample.text) { continue }
+    predicate = if sample.is_plural { of_several } else { of_one }
+    expect said.words().join(" ") == "{sample.text} {predicate}"
+  }
 }
 
 test "a name stands as an object, whatever its number" {
