@@ -20,8 +20,8 @@
 The game's `help` gives the thresholds, the points and what each command costs.
 - A name is any phrase for a person that opens as one does ("the…", "whoever…", "all of…",
   "nobody"). A plain name, a whole sentence, and a host or a thing at the feast are refused.
-- A phrase takes its number from its main noun. "The guest and his wife" is plural, but "our guest
-  and friend" is one person.
+- A host makes a phrase the subject of a sentence only if its number is plain, as in "the next
+  guest" or "the guest and his wife". Any other is made an object: "The yam is for the ibis".
 - Case and punctuation don't matter when words are compared.
 - A name takes all that's left of an item. Otherwise the ordinary reading holds: the birds take one
   portion, or nothing if the sentence meant no one.

@@ -51,9 +51,8 @@ checked as the game runs.
 ## What's only tested
 - The English. The place where a name can stand is marked by hand in each form of sentence, and
   every form is compared with one written out by hand.
-- A phrase's number and ordinary sense, which are guessed from its words. A host can give an unusual
-  name the wrong verb (The Hungry, The Ibis, The Guest Carrying Drums), and the claim then follows
-  the verb that was spoken.
+- A phrase's number and ordinary sense, which come from short lists of words. A host gives no verb
+  to a phrase whose number is in doubt. That's tried on some 1,700 phrases.
 - Understanding what you type, and the loop that reads lines and prints the answers.
 - What is cooked and dealt, and which phrase each bird comes out with.
 - How much each move alarms or calms the birds, the rest of the story, the table, the endings and

@@ -2,12 +2,15 @@
 // the player's name is one.
 //
 // A phrase is recognized by its small grammatical words, so its nouns and adjectives can be any.
+// Only its number depends on knowing the noun.
 import ./words { is_among }
 
 pub data Phrase { words: List<Text> }
 
 // Whom a phrase means in its ordinary sense.
 pub type Sense = no_one | someone | everyone
+
+pub type Number = singular | plural
 
 const pronouns = "nobody everybody everyone somebody someone anybody anyone whoever you me"
 const determiners = "the a an any every each some no another my our your this that these those"
@@ -17,7 +20,11 @@ const links = "of in at on with without from to for by beside behind near who wh
 const finite_verbs = "is are am was were has have gets may can will must shall should does"
 const places = "under over above below among around across outside inside after before here there"
 const numbers = "two three four five six seven eight nine ten eleven twelve few many some rest"
-const irregular_plurals = "people children folk men women geese mice oxen"
+
+// Spelling doesn't give a noun's number: the ibis is one, and the hungry are many.
+const regular_nouns = "guest friend stranger traveler visitor host bird creature tortoise one"
+const other_singulars = "person child man woman princess goose each either neither"
+const other_plurals = "people children folk men women geese you both several these those"
 
 // For a phrase that is written in the program, in lower case.
 pub fn of(text: Str) -> Phrase { Phrase { words: text.words().map(word => Text(word)) } }
@@ -40,19 +47,21 @@ fn Phrase.is_sentence(self) -> Bool {
 }
 
 // The word that the rest describes, such as "guest" in "the guest of honor".
-pub fn Phrase.head(self) -> Str {
+pub fn Phrase.head(self) -> Str { @words[@head_at()] }
+
+fn Phrase.head_at(self) -> Int {
   require not @words.is_empty()
 
-  if is_among(@words[0], pronouns) { return @words[0] }
+  if is_among(@words[0], pronouns) { return 0 }
   length = @words[1..].find_where(word => is_among(word, links)) else @words.size - 1
 
   // In "whichever guest asks", no small word comes between the noun and its verb.
-  if @words[0] == "whichever" { return @words[min(length, 1)] }
+  if @words[0] == "whichever" { return min(length, 1) }
   for at in 2..=length {
-    if opens_description(@words[at]) { return @words[at - 1] }
+    if opens_description(@words[at]) { return at - 1 }
   }
 
-  @words[length]
+  length
 }
 
 // After a noun, as in "the guest under the trees" or "the guest everybody loves".
@@ -60,29 +69,44 @@ fn opens_description(word: Str) -> Bool {
   is_among(word, places) or is_among(word, pronouns) or is_among(word, "whose which i we they")
 }
 
-// As in "the guest and his wife". "Our guest and friend" is one person.
+// As in "the guest and his wife".
 fn Phrase.joins_two(self) -> Bool {
   at = @words.find_where(word => is_among(word, links) or opens_description(word)) else return false
   next = @words.get(at + 1) else return false
   @words[at] == "and" and is_among(next, "the a an my our your his her their you me i")
 }
 
-// Whether its verb is plural, as in "all of you deserve" and "you deserve".
-pub fn Phrase.is_plural(self) -> Bool {
-  first = @words.first() else return false
-  if @words is ["many", "a" | "an", ..] { return false }
-  head = @head()
-  is_among(first, "all both most many several these those you")
-    or @joins_two()
-    or is_among(head, numbers)
-    or is_among(head, irregular_plurals)
-    or (head.ends_with("s") and not ["ss", "us", "'s"].any(end => head.ends_with(end)))
+// The number that its verb takes. Returns none unless the words leave no doubt.
+pub fn Phrase.number(self) -> Number? {
+  first = try @words.first()
+  if @joins_two() { return :plural }
+
+  // "Our guest and friend" is one person, but "the king and queen" and "someone's friends" aren't.
+  if @words.any(word => is_among(word, "and or") or word.ends_with("'s")) { return none }
+  if @words is ["all", "of", "you" | "us", ..] { return :plural }
+
+  // Further in, the head may have been mistaken, as in "the guest helping friends".
+  at = @head_at()
+  has_determiner =
+    is_among(first, determiners) or @words is ["whichever", ..] or @words is ["many", "a", ..]
+  if at > 2 or (at > 0 and not has_determiner) { return none }
+  if at < 2 and is_among(@words[at], numbers) { return :plural }
+  number_of(@words[at])
+}
+
+fn number_of(noun: Str) -> Number? {
+  if is_among(noun, other_plurals) { return :plural }
+  if [pronouns, regular_nouns, other_singulars].any(list => is_among(noun, list)) {
+    return :singular
+  }
+
+  if is_among(try noun.strip_suffix("s"), regular_nouns) { :plural } else { none }
 }
 
 pub fn Phrase.sense(self) -> Sense {
   first = @words.first() else return :no_one
   if is_among(first, "nobody no none neither not") { return :no_one }
-  if @is_plural() or is_among(first, "everybody everyone every each") { return :everyone }
+  if @number() == :plural or is_among(first, "everybody everyone every each") { return :everyone }
   :someone
 }
 

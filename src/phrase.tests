@@ -21,8 +21,10 @@ test "plain names, scraps and whole sentences can't" {
 }
 
 test "a phrase has a number" {
-  expect of(each("all of you", "you", "our guests", "the rest of us", "those who wait")).is_plural()
-  expect not of(each("each of you", "whoever asks", "the boss", "the guest with wings")).is_plural()
+  expect of(each("all of you", "you", "our guests", "the rest of us", "those who wait")).number()
+    == :plural
+  expect of(each("each of you", "whoever asks", "the guest with wings")).number() == :singular
+  expect of(each("the boss", "the sheep", "the king and queen")).number() is none
 }
 
 test "a phrase has an ordinary sense" {

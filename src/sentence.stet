@@ -1,6 +1,6 @@
 // What a host can say about an item, and whether a name can stand in it.
 import ./feast { Item }
-import ./phrase { Phrase }
+import ./phrase { Number, Phrase }
 import ./words
 
 // The ways to ask about an item. Each has an answer with WHO as its subject, and one with WHO as an
@@ -39,15 +39,21 @@ pub fn fill(form: Str, item: Item) -> Text {
 pub fn compose(angle: Angle, position: Position, item: Item, speaking_of: Phrase) -> Sentence {
   claim result.item == item and result.who == in_position(speaking_of, position)
 
-  form = if position == :subject { angle.as_subject } else { angle.as_object }
-  (before, some(rest)) = fill(form, item).cut_text("WHO") else panic("every form has a WHO")
-
   // "I" takes the same verbs as a plural.
   who = in_position(speaking_of, position)
-  is_plural = who.words.first() is some("i") or who.is_plural()
+  number: Number? = if who.words.first() is some("i") { :plural } else { who.number() }
+
+  // A wrong verb would decide a claim, so a phrase whose number is in doubt is made an object.
+  form = if position == :subject and number is not none {
+    angle.as_subject
+  } else {
+    angle.as_object
+  }
+
+  (before, some(rest)) = fill(form, item).cut_text("WHO") else panic("every form has a WHO")
 
   after = rest.words().map(word => match word.cut('/') {
-    (singular, some(plural)) => Text(if is_plural { plural } else { singular })
+    (singular, some(plural)) => Text(if number == :plural { plural } else { singular })
     (_, none) => Text(word)
   })
 

@@ -81,8 +81,6 @@ test "a singular subject gets the verb that a name would, and stands" {
     "the guest under the trees",
     "whichever guest asks",
     "many a guest",
-    "our guest and friend",
-    "the guest with a drum and a flute",
   )
   angle = each(Angle.all)
   (item, of_one, _) = predicates(angle)
