@@ -37,6 +37,12 @@ test "blame that was meant for no one lands on Nobody" {
   ]
 }
 
+test "a phrase for some of the guests isn't read as all of them, or none, or just one" {
+  who = each("some of you", "nobody but you", "everybody except me", "the drummers")
+  expect told("a stranger", :yam, who)[0]
+    == "As meant: One or more of the guests are to eat the pounded yam."
+}
+
 test "a claim that fails says why" {
   (name, who, reason) = each(
     ("you", "you", "\"TORTOISE get the goat meat.\" No: a name can't take a plural verb."),
