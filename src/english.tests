@@ -1,30 +1,33 @@
 // Phrases for people, built from parts whose grammar is written out by hand. Tests know what is
 // true of each one without asking the game.
 
-pub data Sample { text: Text, is_plural: Bool }
+// How many of the people who fit the description a phrase means.
+pub type Extent = no_one | one | several | all
 
-// The words before a noun, and whether the noun is plural.
-const openings: List<(Text, Bool)> = [
-  ("the", false),
-  ("the next", false),
-  ("the very hungry", false),
-  ("a weary", false),
-  ("our", false),
-  ("every", false),
-  ("no", false),
-  ("some", false),
-  ("the", true),
-  ("the charming", true),
-  ("the two", true),
-  ("our", true),
-  ("those", true),
-  ("all the", true),
-  ("no", true),
-  ("some", true),
-  ("some of the", true),
-  ("a few", true),
-  ("a couple of", true),
-  ("the king and his", true),
+pub data Sample { text: Text, is_plural: Bool, extent: Extent }
+
+// The words before a noun, whether the noun is plural, and how many they mean.
+const openings: List<(Text, Bool, Extent)> = [
+  ("the", false, :one),
+  ("the next", false, :one),
+  ("the very hungry", false, :one),
+  ("a weary", false, :one),
+  ("our", false, :one),
+  ("every", false, :all),
+  ("no", false, :no_one),
+  ("some", false, :one),
+  ("the", true, :several),
+  ("the charming", true, :several),
+  ("the two", true, :several),
+  ("our", true, :several),
+  ("those", true, :several),
+  ("all the", true, :all),
+  ("no", true, :no_one),
+  ("some", true, :several),
+  ("some of the", true, :several),
+  ("a few", true, :several),
+  ("a couple of", true, :several),
+  ("the king and his", true, :several),
 ]
 
 const nouns: List<(Text, Text)> = [
@@ -53,36 +56,36 @@ const descriptions: List<Text> = [
   " like no one",
 ]
 
-const other_phrases: List<(Text, Bool)> = [
-  ("nobody", false),
-  ("nobody but you", false),
-  ("everybody", false),
-  ("everybody except me", false),
-  ("someone else", false),
-  ("someone else's friends", true),
-  ("whoever is hungry", false),
-  ("whoever's hungry", false),
-  ("whoever comes in", false),
-  ("each of you", false),
-  ("you", true),
-  ("all of you", true),
-  ("some of you", true),
-  ("all but one", true),
-  ("the hungry", true),
-  ("the homeless", true),
-  ("the king and queen", true),
-  ("our guest and friend", false),
-  ("the guest of honor and his wife", true),
-  ("the number two", false),
+const other_phrases: List<(Text, Bool, Extent)> = [
+  ("nobody", false, :no_one),
+  ("nobody but you", false, :one),
+  ("everybody", false, :all),
+  ("everybody except me", false, :several),
+  ("someone else", false, :one),
+  ("someone else's friends", true, :several),
+  ("whoever is hungry", false, :one),
+  ("whoever's hungry", false, :one),
+  ("whoever comes in", false, :one),
+  ("each of you", false, :all),
+  ("you", true, :several),
+  ("all of you", true, :all),
+  ("some of you", true, :several),
+  ("all but one", true, :several),
+  ("the hungry", true, :several),
+  ("the homeless", true, :several),
+  ("the king and queen", true, :several),
+  ("our guest and friend", false, :one),
+  ("the guest of honor and his wife", true, :several),
+  ("the number two", false, :one),
 ]
 
 pub fn samples() -> List<Sample> {
-  var all = other_phrases.map(((text, is_plural)) => Sample { text, is_plural })
-  for (opening, is_plural) in openings {
+  var all = other_phrases.map(((text, is_plural, extent)) => Sample { text, is_plural, extent })
+  for (opening, is_plural, extent) in openings {
     for (one, several) in nouns {
       noun = if is_plural { several } else { one }
       for description in descriptions {
-        all.push(Sample { text: "{opening} {noun}{description}", is_plural })
+        all.push(Sample { text: "{opening} {noun}{description}", is_plural, extent })
       }
     }
   }

@@ -1,3 +1,4 @@
+import ./english
 import ./feast { Feast }
 import ./phrase
 import ./question { Question }
@@ -41,6 +42,16 @@ test "a phrase for some of the guests isn't read as all of them, or none, or jus
   who = each("some of you", "nobody but you", "everybody except me", "the drummers")
   expect told("a stranger", :yam, who)[0]
     == "As meant: One or more of the guests are to eat the pounded yam."
+}
+
+test "whatever the phrase, its ordinary reading is true, and the birds act on it" {
+  for sample in english.samples() {
+    story = told("a stranger", :yam, sample.text)
+    expect story[0].contains("No guest") == (sample.extent == :no_one)
+    expect story[0].contains("Every guest") == (sample.extent == :all)
+    expect not story[0].contains("One of the guests") or sample.extent == :one
+    expect story[2].contains("Nothing changes hands") == (sample.extent == :no_one)
+  }
 }
 
 test "a claim that fails says why" {
