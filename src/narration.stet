@@ -39,16 +39,17 @@ fn nudge(heard: Exchange) -> Text {
 
 fn as_meant(heard: Reading) -> Text {
   item = heard.sentence.item
-  who = match heard.sentence.who.sense() {
-    :no_one => "No guest"
-    :someone => "One of the guests"
-    :everyone => "Every guest"
+  who_is = match heard.sentence.who.sense() {
+    :no_one => "No guest is"
+    :someone => "One of the guests is"
+    :one_or_more => "One or more of the guests are"
+    :everyone => "Every guest is"
   }
 
   match item.kind {
-    :dish | :seat => "{who} is to {item.verb} {item.label}."
-    :chore => "{who} is to {item.label}."
-    :mishap => "{who} is at fault for {item.label}."
+    :dish | :seat => "{who_is} to {item.verb} {item.label}."
+    :chore => "{who_is} to {item.label}."
+    :mishap => "{who_is} at fault for {item.label}."
   }
 }
 

@@ -8,7 +8,7 @@ import ./words { is_among }
 pub data Phrase { words: List<Text> }
 
 // Whom a phrase means in its ordinary sense.
-pub type Sense = no_one | someone | everyone
+pub type Sense = no_one | someone | one_or_more | everyone
 
 pub type Number = singular | plural
 
@@ -105,9 +105,10 @@ fn number_of(noun: Str) -> Number? {
 
 pub fn Phrase.sense(self) -> Sense {
   first = @words.first() else return :no_one
+  if @words.any(word => is_among(word, "but except")) { return :one_or_more }
   if is_among(first, "nobody no none neither not") { return :no_one }
-  if @number() == :plural or is_among(first, "everybody everyone every each") { return :everyone }
-  :someone
+  if is_among(first, "everybody everyone every each all") { return :everyone }
+  if @number() == :singular { :someone } else { :one_or_more }
 }
 
 // The phrase written as a name, such as "All of You".

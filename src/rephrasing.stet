@@ -16,9 +16,9 @@ table qualifier(bird: Bird) -> Str {
 
 // All of these are singular, like the name that they replace, so the verb still agrees.
 table other_words(sense: Sense) -> Str {
-  :no_one   => "no living creature"
-  :someone  => "a certain bird"
-  :everyone => "every feathered guest"
+  :no_one                  => "no living creature"
+  :someone or :one_or_more => "a certain bird"
+  :everyone                => "every feathered guest"
 }
 
 // A suspicious bird avoids the words of the name. Any other keeps them, and adds more.
