@@ -41,6 +41,13 @@ pub fn speakers(name: Phrase) -> List<Bird> {
 expect read("My name is EVERYBODY!") == phrase.of("everybody")
 expect read("The One Who Cooked the Soup").head() == "one"
 expect read("The Guest Under the Stool").head() == "guest"
+expect read(each("Whoever Comes In", "Whoever's Hungry", "The Guest I Came With")) succeeds
+
+expect read(
+  each("His Majesty", "The Guest Carrying Water", "The Guest Whose Shell Is Cracked")
+) succeeds
+
+expect read(each("Nobody Knows", "Everybody Loves Yam", "All of You Are Late")) fails :not_a_phrase
 expect read("Call me Ishmael") fails :not_a_phrase
 expect read("I am") fails :not_a_phrase
 expect read("The Pepper Soup") fails :already_here
