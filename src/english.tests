@@ -71,6 +71,9 @@ const other_phrases: List<(Text, Bool, Extent)> = [
   ("all of you", true, :all),
   ("some of you", true, :several),
   ("all but one", true, :several),
+  ("whoever it is", false, :one),
+  ("someone famous", false, :one),
+  ("their guest", false, :one),
   ("the hungry", true, :several),
   ("the homeless", true, :several),
   ("the king and queen", true, :several),
