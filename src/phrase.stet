@@ -12,10 +12,14 @@ pub type Sense = no_one | someone | one_or_more | everyone
 
 pub type Number = singular | plural
 
-const pronouns = "nobody everybody everyone somebody someone anybody anyone whoever you me"
-const determiners = "the a an any every each some no another my our your this that these those"
+const indefinites = "nobody everybody everyone somebody someone anybody anyone"
+const pronouns = "{indefinites} whoever whoever's you me"
+
+const determiners =
+  "the a an any every each some no another my our your his her their this that these those"
+
 const quantifiers = "all both most many several none one either neither whichever"
-const relatives = "who whom that whoever whichever you i we"
+const relatives = "who who's whom whose which that whoever whoever's whichever"
 const links = "of in at on with without from to for by beside behind near who whom that and or"
 const finite_verbs = "is are am was were has have gets may can will must shall should does"
 const places = "under over above below among around across outside inside after before here there"
@@ -32,23 +36,58 @@ pub fn of(text: Str) -> Phrase { Phrase { words: text.words().map(word => Text(w
 // Whether a host could say these words to mean a person, and not notice that they are a name.
 pub fn Phrase.is_ordinary(self) -> Bool {
   first = @words.first() else return false
-  last = @words[@words.size - 1]
   needs_more = is_among(first, determiners) or is_among(first, quantifiers)
   opens_well = is_among(first, pronouns) or (needs_more and @words.size > 1)
-  dangles = is_among(last, links) or is_among(last, "the a an my our your every is")
-  opens_well and not dangles and not @is_sentence()
+  opens_well and not @breaks_off() and not @is_sentence()
 }
 
-// A verb makes a sentence of the words, unless it's in a clause such as "who is hungry".
+// Whether a clause such as "who is hungry" or "everybody has met" begins before this position.
+fn Phrase.has_clause_before(self, end: Int) -> Bool {
+  any at in 0..end {
+    word = @words[at]
+    if at == 0 {
+      is_among(word, "whoever whoever's whichever")
+    } else {
+      is_subject = is_among(word, pronouns) or is_among(word, "i we they")
+      is_among(word, relatives) or (is_subject and not is_among(@words[at - 1], links))
+    }
+  }
+}
+
+// Only a clause can end in a preposition or in "is", as "whoever comes in" does.
+fn Phrase.breaks_off(self) -> Bool {
+  last = @words.last() else return true
+  if is_among(last, "the a an my our your every who whom that and or") { return true }
+  (is_among(last, links) or last == "is") and not @has_clause_before(@words.size - 2)
+}
+
+// A verb makes a sentence of the words, unless it's in a clause.
 fn Phrase.is_sentence(self) -> Bool {
+  if @opens_with_pronoun_and_verb() { return true }
   verb_at = @words.find_where(word => is_among(word, finite_verbs)) else return false
-  opens_clause = @words.first() is some(first) and is_among(first, "whoever whichever")
-  not opens_clause and not @words[min(1, verb_at)..verb_at].any(word => is_among(word, relatives))
+  not @has_clause_before(verb_at)
 }
 
-// The word that the rest describes, such as "guest" in "the guest of honor".
-pub fn Phrase.head(self) -> Str { @words[@head_at()] }
+// After "nobody" or "someone else", a word with a verb's final s is taken for one.
+fn Phrase.opens_with_pronoun_and_verb(self) -> Bool {
+  [first, next, ..] = @words.filter(word => word != "else") else return false
+  is_among(first, indefinites)
+    and next.ends_with("s")
+    and not ["ss", "us", "'s"].any(end => next.ends_with(end))
+}
 
+// The word that the rest describes, such as "guest" in "the guest of honor" and in "the guest
+// carrying water".
+pub fn Phrase.head(self) -> Str {
+  end = @head_at()
+  for at in 2..end {
+    if @words[at].ends_with("ing") { return @words[at - 1] }
+  }
+
+  @words[end]
+}
+
+// Where the noun is, if no participle comes after it.
 fn Phrase.head_at(self) -> Int {
   require not @words.is_empty()
 
