@@ -41,3 +41,13 @@ test "a leading question offers the name, whose words aren't cues" {
   expect understood("Is the soup for the next guest?")
     == Question { bird: none, item: :soup, angle: :owner, offered: phrase.of("the next guest") }
 }
+
+test "a courtesy at the end doesn't hide the question" {
+  expect understood("Who deserves the yam, may I ask?").angle == :merit
+}
+
+test "the pronouns in a courtesy don't offer the name" {
+  line = words.split("Can you tell me who the soup is for?")
+  expect read(line, phrase.of(each("you", "me")))
+    == Question { bird: none, item: :soup, angle: :owner }
+}
