@@ -51,3 +51,31 @@ test "the pronouns in a courtesy don't offer the name" {
   expect read(line, phrase.of(each("you", "me")))
     == Question { bird: none, item: :soup, angle: :owner }
 }
+
+test "no courtesy changes a question, wherever it stands and whatever the name" {
+  (name, offer) =
+    each(("nobody", "nobody"), ("you", "me"), ("me", "you"), ("someone i know", "someone you know"))
+  courtesy = each(
+    "can you tell me",
+    "could you please tell us",
+    "tell me",
+    "let me know",
+    "may I ask",
+    "might I ask you",
+    "do you know",
+    "do you think",
+    "I wonder",
+    "excuse me",
+    "thank you",
+  )
+  for angle in Angle.all[..6] {
+    for is_leading in [false, true] {
+      asked = "{sentence.fill(angle.asks, :yam)} {if is_leading { offer } else { "" }}"
+      offered: Phrase? = if is_leading { phrase.of(name) } else { none }
+      for line in ["Dove, {courtesy} {asked}?", "Dove, {asked}, {courtesy}?"] {
+        expect read(words.split(line), phrase.of(name))
+          == Question { bird: :dove, item: :yam, angle, offered }
+      }
+    }
+  }
+}
