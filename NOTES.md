@@ -37,6 +37,8 @@ The game's `help` gives the thresholds, the points and what each command costs.
 - After a way of asking has won, every bird rephrases its answer to it. Birds never rephrase to
   spare you a burden, and a suspicious one names you for it on purpose.
 - Eagle and Hornbill can't be led. The others answer from their own side: "us" returns as "you".
+- A question leads whenever it has words that would come back as the name, so "May I have the yam?"
+  leads for a player named You. A courtesy such as "can you tell me" never does.
 - A question that names no host goes to the last one asked, and at first to Eagle.
 - A shared portion is a gift from what you won. It scores nothing, and never returns to the table.
 - Each chore left undone alarms every bird by 2 as you leave. A feather is never lent again.

@@ -26,10 +26,12 @@ const cues: List<(Angle, Text)> = [
 ]
 
 pub fn read(line: [Text], name: Phrase) -> Question {
-  lead = echo.find_lead(line, name) else return read_plain(line)
+  // "Can you tell me" doesn't offer the name You. But a longer name may have such words in it.
+  said = if name.words.size == 1 { without_courtesy(line) } else { copy line }
+  lead = echo.find_lead(said, name) else return read_plain(said)
 
   // The words of the name aren't cues, even in "the next guest".
-  rest = line[..lead.at] + line[lead.at + name.words.size..]
+  rest = said[..lead.at] + said[lead.at + name.words.size..]
   Question { ..read_plain(rest), offered: lead.repeated }
 }
 
@@ -63,8 +65,30 @@ fn angle_in(said: [Text]) -> Angle? {
 }
 
 // "Can you tell me who the soup is for?" doesn't ask for permission.
-fn without_courtesy(said: [Text]) -> [Text] {
-  at = said.find_where(word => is_among(word, "tell ask know")) else return said
-  is_courtesy = said[..at].last() is some(before) and is_among(before, "you i please")
-  if is_courtesy { said[at + 1..] } else { said }
+fn without_courtesy(line: [Text]) -> List<Text> {
+  said = line.filter(word => word != "please")
+  var kept = List<Text>(), at = 0
+  while at < said.size {
+    size = courtesy_size(said[at..])
+    if size == 0 { kept.push(said[at]) }
+    at += max(size, 1)
+  }
+
+  kept
+}
+
+// How many words at the start are a courtesy, or 0 if none is.
+fn courtesy_size(said: [Text]) -> Size {
+  opening = match said {
+    ["can" | "could" | "may" | "might" | "will" | "would" | "do", "you" | "i", ..] => 2
+    ["let", "me" | "us", ..] => 2
+    else => 0
+  }
+
+  match said[opening..] {
+    ["tell" | "ask" | "excuse" | "thank", "me" | "us" | "you", ..] | ["i", "wonder", ..] =>
+      opening + 2
+    ["tell" | "ask" | "know" | "think", ..] => opening + 1
+    else => 0
+  }
 }
