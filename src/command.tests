@@ -24,3 +24,7 @@ test "each other word for a command does the same" {
 test "a line that only begins with a word for leaving doesn't end the feast" {
   expect meant("Leave the soup for me, Dove") is :ask(_)
 }
+
+test "a question goes to the host who is called, and not to one it mentions" {
+  expect meant("Is Eagle saving the fish, Dove?") is :ask(Question { bird: some(:dove), .. })
+}
