@@ -28,3 +28,16 @@ test "a line that only begins with a word for leaving doesn't end the feast" {
 test "a question goes to the host who is called, and not to one it mentions" {
   expect meant("Is Eagle saving the fish, Dove?") is :ask(Question { bird: some(:dove), .. })
 }
+
+test "any host can be called at the start, the middle or the end of a question about another" {
+  (called, other) = (each(Bird.all), each(Bird.all))
+  line = each(
+    "{called.label}, is {other.label} saving the fish?",
+    "Dear {called.label}! Is {other.label} saving the fish?",
+    "Is {other.label}, {called.label}, saving the fish?",
+    "Is {other.label} saving the fish, {called.label}?",
+    "Is {other.label} saving the fish? {called.label}?",
+    "{called.label} is {other.label} saving the fish",
+  )
+  expect meant(line) == :ask(Question { bird: called, item: :fish, angle: :promise })
+}
