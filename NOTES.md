@@ -39,6 +39,7 @@ The game's `help` gives the thresholds, the points and what each command costs.
 - Eagle and Hornbill can't be led. The others answer from their own side: "us" returns as "you".
 - A question leads whenever it has words that would come back as the name, so "May I have the yam?"
   leads for a player named You. A courtesy such as "can you tell me" never does.
+- A question goes to the host whose name is set off by punctuation, or else to the first it names.
 - A question that names no host goes to the last one asked, and at first to Eagle.
 - A shared portion is a gift from what you won. It scores nothing, and never returns to the table.
 - Each chore left undone alarms every bird by 2 as you leave. A feather is never lent again.

@@ -36,6 +36,21 @@ pub fn read(line: Str, name: Phrase) -> Command {
     "leave" | "quit" | "exit" if said.size == 1 => :leave
     "work" if said.size == 1 => :work(none)
     "work" | "wash" | "fetch" | "sweep" => :work(question.item_in(said))
-    else => :ask(question.read(said, name))
+    else => {
+      asked = question.read(said, name)
+      :ask(Question { ..asked, bird: called_host(line) else asked.bird })
+    }
   }
+}
+
+const pauses = ascii_set(",.;:!?")
+
+// The first host whose name is set off by punctuation, as in "Is Eagle saving the fish, Dove?"
+fn called_host(line: Str) -> Bird? {
+  line.split_in(pauses)
+    .filter_map(part => {
+      [word] = words.split(part) else return none
+      Bird.from_name(word)
+    })
+    .first()
 }
