@@ -41,3 +41,9 @@ test "any host can be called at the start, the middle or the end of a question a
   )
   expect meant(line) == :ask(Question { bird: called, item: :fish, angle: :promise })
 }
+
+test "asking for food doesn't give it away, and getting a host's ear isn't eavesdropping" {
+  expect meant("Give me more yam, Dove")
+    == :ask(Question { bird: :dove, item: :yam, angle: :spare })
+  expect meant("Listen, Hornbill, may I have the fish") == meant("Hornbill, may I have the fish?")
+}
