@@ -1,3 +1,5 @@
+import ./sentence
+
 fn meant(line: Str) -> Command { read(line, phrase.of("nobody")) }
 
 test "a command is known by its first word" {
@@ -46,4 +48,24 @@ test "asking for food doesn't give it away, and getting a host's ear isn't eaves
   expect meant("Give me more yam, Dove")
     == :ask(Question { bird: :dove, item: :yam, angle: :spare })
   expect meant("Listen, Hornbill, may I have the fish") == meant("Hornbill, may I have the fish?")
+}
+
+// None if the line isn't understood.
+fn understood(line: Str) -> Command? {
+  meant(line) catch _ { none }
+}
+
+test "a request to a host means the same without its question mark" {
+  (host, item) = (each(Bird.all).label, each(Item.all))
+  asks = sentence.fill((sentence.burden_angle(item) else :merit).asks, item)
+  for line in [
+    "Give me {item.label}, {host}",
+    "Give us the rest of {item.label}, {host}",
+    "Give {item.label} to me, {host}",
+    "Share {item.label} with me, {host}",
+    "Listen, {host}, {asks}",
+    "Listen to me, {host}, {asks}",
+  ] {
+    expect understood(line) == understood("{line}?")
+  }
 }
