@@ -41,6 +41,7 @@ The game's `help` gives the thresholds, the points and what each command costs.
   leads for a player named You. A courtesy such as "can you tell me" never does.
 - A question goes to the host whose name is set off by punctuation, or else to the first it names.
 - A question that names no host goes to the last one asked, and at first to Eagle.
+- "Give me…" is a request and not a gift, and "Listen…" is a question if it names a thing.
 - A shared portion is a gift from what you won. It scores nothing, and never returns to the table.
 - Each chore left undone alarms every bird by 2 as you leave. A feather is never lent again.
 - With too few feathers you fall and keep half your points, or none if Parrot is suspicious.

@@ -18,18 +18,19 @@ pub type Command =
 pub type Incomplete = share_with_whom | listen_to_whom
 
 // A line is a question unless it begins with a command's word. A question mark overrules that word,
-// as in "Share the soup with whom, Dove?"
+// as in "Share the soup with whom, Dove?", and so does a sign that a host is being spoken to.
 pub fn read(line: Str, name: Phrase) -> Command {
   said = words.split(line)
   is_question = said.size > 1 and line.has('?')
   verb = if is_question { "" } else { said.first() else "" }
   match verb {
-    "share" | "give" => {
+    "share" | "give" if not said.any(word => words.is_among(word, "me us")) => {
       bird = question.bird_in(said) else fail Incomplete.share_with_whom
       dish = question.item_in(said) catch :no_item { fail Incomplete.share_with_whom }
       :share(dish, bird)
     }
-    "listen" => :listen(question.bird_in(said) else fail Incomplete.listen_to_whom)
+    "listen" if question.items_in(said).is_empty() =>
+      :listen(question.bird_in(said) else fail Incomplete.listen_to_whom)
     "table" | "look" => :see_table
     "hosts" | "birds" => :see_hosts
     "help" | "" if not is_question => :help

@@ -46,10 +46,13 @@ fn read_plain(said: [Text]) -> Question {
 // The first host that is named.
 pub fn bird_in(said: [Text]) -> Bird? { said.filter_map(word => Bird.from_name(word)).first() }
 
-pub fn item_in(said: [Text]) -> Item {
+pub fn items_in(said: [Text]) -> List<Item> {
   named = Item.all.filter(item => said.any(word => is_among(word, item.keywords)))
-  match named {
-    [] if said.any(word => is_among(word, "seat chair")) => :stool
+  if named.is_empty() and said.any(word => is_among(word, "seat chair")) { [:stool] } else { named }
+}
+
+pub fn item_in(said: [Text]) -> Item {
+  match items_in(said) {
     [] => fail Unclear.no_item
     [item] => item
     [first, second, ..] => fail Unclear.several_items(first, second)
