@@ -14,6 +14,7 @@ test "a host answers from its own side" {
   expect repeated("is it for you", "me") == "me"
   expect repeated("is it for me", "me") == "you"
   expect repeated("is it for your best friend", "my best friend") == "my best friend"
+  expect repeated("is it for a friend of yours", "a friend of mine") == "a friend of mine"
   expect repeated("is it for whoever you are with", "whoever you are with") == "whoever i am with"
 }
 
