@@ -23,3 +23,30 @@ test "turning a name around gives words that come back as the name" {
     phrase.of(each("me", "you", "one of us", "all of you", "my friend", "whoever you are with"))
   expect find_lead(turned_around(name).words, name)?.repeated == name
 }
+
+test "every form of the first person comes back in the second, and the other way about" {
+  (first, second) = each(
+    ("i", "you"),
+    ("me", "you"),
+    ("we", "you"),
+    ("us", "you"),
+    ("my", "your"),
+    ("our", "your"),
+    ("mine", "yours"),
+    ("ours", "yours"),
+    ("myself", "yourself"),
+    ("ourselves", "yourselves"),
+    ("i'm", "you're"),
+    ("we're", "you're"),
+    ("i've", "you've"),
+    ("we've", "you've"),
+    ("i'll", "you'll"),
+    ("we'll", "you'll"),
+    ("i'd", "you'd"),
+    ("we'd", "you'd"),
+  )
+  for (offer, name) in [(first, second), (second, first)] {
+    expect repeated("is it for {offer}", name) == name
+    expect repeated("is it for {name}", name) != name
+  }
+}
