@@ -11,6 +11,20 @@ table answers_to(word: Str) -> Str {
   "my" or "our"               => "your"
   "you"                       => "me i us we"
   "your"                      => "my our"
+  "mine" or "ours"            => "yours"
+  "yours"                     => "mine ours"
+  "myself"                    => "yourself"
+  "yourself"                  => "myself"
+  "ourselves"                 => "yourselves"
+  "yourselves"                => "ourselves"
+  "i'm" or "we're"            => "you're"
+  "you're"                    => "i'm we're"
+  "i've" or "we've"           => "you've"
+  "you've"                    => "i've we've"
+  "i'll" or "we'll"           => "you'll"
+  "you'll"                    => "i'll we'll"
+  "i'd" or "we'd"             => "you'd"
+  "you'd"                     => "i'd we'd"
   "am"                        => "are"
   "are"                       => "are am"
   else                        => word

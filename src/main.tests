@@ -1,6 +1,8 @@
 // These tests play the real program on a simulated machine.
 import random
 import server/scenarios { run_command }
+import ./echo
+import ./english
 import ./hosts { Bird }
 import ./referee { Move, Referee }
 import ./sentence { Angle }
@@ -68,6 +70,16 @@ test "the first hint for a name that no host uses is a question that wins" with 
   expect printed.contains("suggest them: \"{hint}\"")
   expect printed.contains("You take the pounded yam: 6 portions.")
   expect printed.contains("Questions that won't win again: Who is it for?")
+}
+
+test "under any sample name, the words that the first hint offers are a lead" {
+  for sample in english.samples() {
+    name = naming.read(sample.text)
+    line = "Dove, is the yam for {echo.turned_around(name).words.join(" ")}?"
+    var state = Game.new(name, deal.from_seed(1))
+    _ = respond(edit state, line)
+    expect state.feast.won(:yam) == 6
+  }
 }
 
 test "a question that names no host goes to Eagle, and then to the last one asked" with scenarios {
