@@ -7,8 +7,8 @@
   object that says who gets something. Part of a longer phrase isn't ("nobody at all"), and nor is
   the subject of a plural verb ("all of you deserve it").
 - How well must a name be checked, with no dictionary? A sentence such as You Win passes for a
-  phrase, and a phrase that opens with a noun or an adjective, such as Hungry Guests, is refused as a
-  plain name would be. The alternatives are to ship a word list, or to accept any name.
+  phrase, and a phrase that opens with a noun or an adjective, such as Hungry Guests, is refused as
+  a plain name would be. The alternatives are to ship a word list, or to accept any name.
 
 ## Rules that must always hold
 1. I win something only when a host says my name word for word, where a name could stand.
@@ -23,7 +23,7 @@
 The game's `help` gives the thresholds, the points and what each command costs.
 - A name is a phrase for a person that opens with a small word ("the…", "his…", "whoever…",
   "all of…", "nobody"). A plain name, and a host or a thing at the feast, are refused. So is a
-  sentence, if its verb is a helping one ("is", "can") or follows a pronoun with an s ("nobody knows").
+  sentence with a helping verb ("is", "can"), or one like "nobody knows".
 - A host makes a phrase the subject of a sentence only if its number is plain, as in "the next
   guest" or "the guest and his wife". Any other is made an object: "The yam is for the ibis".
 - Case and punctuation don't matter when words are compared.

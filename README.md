@@ -30,7 +30,7 @@ works too, if you can lead a bird into repeating it.
   stand, have, deserve). That holds alike for dishes, seats, chores and blame.
 - You start with nothing, and sharing, working, listening and leaving award nothing.
 - A reply about a prize goes on to the chore or blame that comes with it, unless that's settled. If
-  you won the prize, you get that too. So you do whenever a burden is said of your name.
+  you won the prize, you get that too. Any other chore or blame said of your name is also yours.
 - Once the feast is laid, no portion appears or vanishes, none is awarded twice, and none that you
   have shared is yours again.
 - A bird who is already wary gives you no dish or seat, and no way of asking wins two.
@@ -53,8 +53,10 @@ checked as the game runs.
   every form is compared with one written out by hand.
 - A phrase's number and ordinary sense, which come from short lists of words. A host gives no verb
   to a phrase whose number is in doubt. That's tried on some 1,700 phrases.
-- Understanding what you type, and the loop that reads lines and prints the answers.
-- What is cooked and dealt, and which phrase each bird comes out with.
+- Which names are accepted, understanding what you type, and the loop that reads lines and prints
+  the answers.
+- What is cooked and dealt, which phrase each bird comes out with, and how much the birds take when
+  your name doesn't win.
 - How much each move alarms or calms the birds, the rest of the story, the table, the endings and
   the score. A plain referee (src/referee.tests) follows random games from what they print.
 - That careful play gets seven sample names home well fed, and that greed breaks the shell.
