@@ -1,14 +1,8 @@
 # Notes
 
 ## Open questions about the spec
-- Are the hosts and the birds the same? In the tale the hosts are the sky people, but the spec has
-  the birds rephrase their speech. Here the birds are the hosts, and they lent the feathers.
-- The spec doesn't say where "a name could grammatically stand". Here that is the whole subject or
-  object that says who gets something. Part of a longer phrase isn't ("nobody at all"), and nor is
-  the subject of a plural verb ("all of you deserve it").
-- How well must a name be checked, with no dictionary? A sentence such as You Win passes for a
-  phrase, and a phrase that opens with a noun or an adjective, such as Hungry Guests, is refused as
-  a plain name would be. The alternatives are to ship a word list, or to accept any name.
+- If I lead one bird into saying my name, and Parrot then repeats it and gives me a prize, has
+  leading won it? Here it hasn't: a bird stops being led only if its own answer to a suggestion won.
 
 ## Rules that must always hold
 1. I win something only when a host says my name word for word, where a name could stand.
@@ -18,9 +12,17 @@
 4. A wary bird never hands me a prize by accident.
 5. A bird takes back a feather only when it is suspicious, and only one that it lent.
 6. A line that the game refuses costs me nothing.
+7. A name from an earlier feast never wins me a dish or a seat, and never escapes a chore or blame
+   that is spoken of it.
+8. Every rule of a single feast holds at each feast of a season. No feather comes back, and the
+   total counts each feast once.
+9. No rule of a season touches a game without `--season`.
 
 ## Other rules
 The game's `help` gives the thresholds, the points and what each command costs.
+- The birds are the hosts, and they lent the feathers.
+- A name can stand as the whole subject or object that says who gets something. Part of a longer
+  phrase isn't that ("nobody at all"), and nor is the subject of a plural verb ("all of you get it").
 - A name is a phrase for a person that opens with a small word ("the…", "his…", "whoever…",
   "all of…", "nobody"). A plain name, and a host or a thing at the feast, are refused. So is a
   sentence with a helping verb ("is", "can"), or one like "nobody knows".
@@ -37,6 +39,7 @@ The game's `help` gives the thresholds, the points and what each command costs.
 - After a way of asking has won, every bird rephrases its answer to it. Birds never rephrase to
   spare you a burden, and a suspicious one names you for it on purpose.
 - Eagle and Hornbill can't be led. The others answer from their own side: "us" returns as "you".
+- Parrot repeats what was last said to you, and not what you overhear by listening.
 - A question leads whenever it has words that would come back as the name, so "May I have the yam?"
   leads for a player named You. A courtesy such as "can you tell me" never does.
 - A question goes to the host whose name is set off by punctuation, or else to the first it names.
@@ -46,3 +49,24 @@ The game's `help` gives the thresholds, the points and what each command costs.
 - Each chore left undone alarms every bird by 2 as you leave. A feather is never lent again.
 - With too few feathers you fall and keep half your points, or none if Parrot is suspicious.
 - The end of the input counts as leaving.
+
+## Other rules of a season
+- With `--seed N`, the three feasts have the tables and favorites of seeds N, N+1 and N+2.
+- If you fly home, the next feast begins. A fall ends the season. So do `quit`, `exit` and the end
+  of the input, in a feast (as leaving) or at a later name prompt. At the first prompt, `quit` and
+  `exit` are only unsuitable names.
+- The season ends with each feast's name and score, and their total, unless you never took a name.
+- At each later feast, each bird's six answers about prizes are shuffled among the six questions, by
+  the seed and the feast's number alone. Answers about chores and blame stay. Each name that the
+  opening offers is still the answer to at least three questions about prizes.
+- Each feast needs a new name, and you still answer to the earlier ones. If a sentence fits several
+  of your names, the reading tells of the one that comes nearest to standing.
+- Even a trusting bird rephrases before it gives an earlier name a prize. No bird rephrases one of
+  your names into another: with Nobody and Nobody at All, it says "nobody at all at all".
+- Only your present name can be suggested, and it's the one that a suspicious bird names on purpose.
+  In a question, the words of an earlier name are ordinary words.
+- Once a bird has repeated your suggestion and so given you a prize, it treats suggestions as Eagle
+  does at all later feasts. Eagle and Hornbill were never led, so `hosts` doesn't list them.
+- The welcome's hint advises leading Dove, or else Weaver, or else Parrot, or no bird if none can be.
+- A bird begins a later feast with half the wariness that it had after you left, rounded down, plus
+  1 for each mishap that you were blamed for at that feast. Arriving costs no feather.
