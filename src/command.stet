@@ -44,6 +44,9 @@ pub fn read(line: Str, name: Phrase) -> Command {
   }
 }
 
+// Whether the line ends a whole season, where "leave" only ends one feast.
+pub fn is_quit(line: Str) -> Bool { words.split(line) is ["quit" | "exit"] }
+
 const pauses = ascii_set(",.;:!?")
 
 // The first host whose name is set off by punctuation, as in "Is Eagle saving the fish, Dove?"

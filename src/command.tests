@@ -23,6 +23,12 @@ test "each other word for a command does the same" {
   expect meant("wash") == :work(:pots) and meant("fetch the water") == :work(:water)
 }
 
+test "quit and exit end a season, and no other way of leaving does" {
+  line = each("quit", "EXIT.", "quit?")
+  expect is_quit(line) and meant(line) == :leave
+  expect not is_quit(each("leave", "", "quit the soup, Dove"))
+}
+
 test "a line that only begins with a word for leaving doesn't end the feast" {
   expect meant("Leave the soup for me, Dove") is :ask(_)
 }

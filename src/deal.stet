@@ -10,7 +10,7 @@ pub data Deal {
   favorites: Map<Bird, Item>,
 }
 
-pub fn from_seed(seed: Int) -> Deal {
+pub fn from_seed(seed: i128) -> Deal {
   var rng = random.new(seed), prizes = Item.all.filter(item => item.is_prize())
   rng.shuffle(edit prizes)
   var burdens = Map<Item, Item>()

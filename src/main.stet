@@ -4,7 +4,7 @@ import io
 import unicode
 import unicode/wrapping
 import ./command { Command }
-import ./deal
+import ./deal { Deal }
 import ./feast
 import ./flock
 import ./game { Game }
@@ -13,19 +13,22 @@ import ./naming
 import ./narration
 import ./phrase { Phrase }
 import ./question
+import ./season { Season }
 
 // Take a name that is also an ordinary phrase, and talk your way through a feast.
 data Options {
-  seed: Int?,  // play the same feast again
+  seed: Int?,    // play the same feast again
+  season: Bool,  // play three feasts, with birds who remember
 }
 
 Options is cli.Cli { seed as "--seed N" }
 
 const page_width = 78
 
-// There is one game, and only the answer to a typed line makes a move in it, until Tortoise leaves.
-claim before Game.new(_, _) { not Game.new called }
-claim before Game.leave(_) { not Game.leave called }
+// A feast is one game, and only the answer to a typed line makes a move in it, until Tortoise
+// leaves.
+claim before Game.new(_, _) inside attend { not Game.new called }
+claim before Game.leave(_) inside attend { not Game.leave called }
 claim never uses Game.ask except [respond]
 claim never uses Game.share except [respond]
 claim never uses Game.work except [respond]
@@ -47,12 +50,13 @@ fn show(text: Str) {
   }
 }
 
-// Returns none if the input ends first.
-fn ask_name(edit input: io.Reader) -> Phrase? {
+// Returns none if the input ends first, or the player quits.
+fn ask_name(edit input: io.Reader, may_quit: Bool) -> Phrase? {
   loop {
     show("\nWhat is your name?")
-    line = try input.read_line()
-    return naming.read(line.utf8_lossy()) catch reason {
+    line = (try input.read_line()).utf8_lossy()
+    if may_quit and command.is_quit(line) { return none }
+    return naming.read(line) catch reason {
       show(guide.unsuitable(reason))
       continue
     }
@@ -131,27 +135,63 @@ fn respond(edit state: Game, line: Str) -> Text? {
   }
 }
 
-fn play(seed: Int) {
-  var input = io.stdin()
-  show(guide.opening)
-  name = ask_name(edit input) else return
-  var state = Game.new(name, deal.from_seed(seed))
+// A feast that Tortoise has left. `has_quit` if the player wants no more of them.
+data Visit { ended: Game, has_quit: Bool }
+
+// Plays one feast, from the welcome to the landing.
+fn attend(edit input: io.Reader, name: Phrase, dealt: Deal) -> Visit {
+  var state = Game.new(name, dealt), has_quit = false
   show("\n{guide.welcome(state)}")
   while not state.is_over() {
     show("\n{narration.status(state)}")
-    line = input.read_line() else break
-    response = respond(edit state, line.utf8_lossy()) else break
+
+    // The end of the input counts as quitting.
+    line = input.read_line().map(bytes => bytes.utf8_lossy()) else "quit"
+    response = respond(edit state, line) else {
+      has_quit = command.is_quit(line)
+      break
+    }
+
     show(response)
   }
 
   departure = state.leave()
   show("\n{narration.ending(state, departure)}")
+  Visit { ended: state, has_quit }
+}
+
+fn play_feast(edit input: io.Reader, seed: Int) {
+  claim attend.calls.size <= 1
+
+  name = ask_name(edit input, may_quit: false) else return
+  _ = attend(edit input, name, deal.from_seed(seed))
   show("To try this feast under another name, play with --seed {seed}.")
+}
+
+fn play_season(edit input: io.Reader, seed: Int) {
+  var played = Season.new(seed)
+  while not played.is_over() {
+    show("\nFEAST {played.number()} OF {season.feasts}")
+    name = ask_name(edit input, may_quit: played.number() > 1) else break
+    visit = attend(edit input, name, played.next_deal())
+    played.record(visit.ended)
+    if visit.has_quit { break }
+  }
+
+  if played.outcomes.is_empty() { return }
+  show("\n{narration.summary(played)}")
+  show("To try this season again, play with --season --seed {seed}.")
+}
+
+fn play(options: Options) {
+  seed = options.seed else Random.below(10_000)
+  var input = io.stdin()
+  show(guide.opening)
+  if options.season { play_season(edit input, seed) } else { play_feast(edit input, seed) }
 }
 
 fn main() -> u8 {
   options = cli.read<Options>("everybody") catch e { return cli.report(e) }
-  seed = options.seed else Random.below(10_000)
-  play(seed) catch e { return io.report(1, "everybody: {e}") }
+  play(options) catch e { return io.report(1, "everybody: {e}") }
   0
 }

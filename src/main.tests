@@ -8,10 +8,10 @@ import ./referee { Move, Referee }
 import ./sentence { Angle }
 
 // Plays the lines, and returns what was printed, with its wrapping undone.
-fn transcript(lines: [Str], seed: Int = 1) -> Text {
+fn transcript(lines: [Str], seed: Int = 1, options: Str = "") -> Text {
   var printed = ""
   scenarios.run(main, autostart: false, () => {
-    result = run_command("--seed {seed}", input: lines.join("\n"))
+    result = run_command("--seed {seed}{options}", input: lines.join("\n"))
     expect result.exit_code == 0 and result.stderr == ""
     printed = result.stdout.words().list().join(" ")
   })
@@ -129,6 +129,42 @@ test "any line gets an answer, under any name" (name: Text, opener: Bool, lines:
     response = respond(edit state, line) else break
     expect not response.is_empty() and not response.has(0x1b)
   }
+}
+
+fn season_transcript(lines: [Str], seed: Int = 1) -> Text { transcript(lines, seed, " --season") }
+
+test "a season has the tables and favorites of three seeds in a row" with scenarios {
+  seeds = each([1, 2, 3], [-1, 0, 1], [Int.max_value(), Int.min_value(), Int.min_value() + 1])
+  lines = ["Nobody", "leave", "Everybody", "leave", "You", "leave", "Me"]
+  feasts = season_transcript(lines, seeds[0]).split_text("FEAST").list()[1..]
+  expect feasts.size == 3
+  for at, seed in seeds {
+    alone = Game.new(phrase.of("nobody"), deal.from_seed(seed))
+    for part in [guide.hosts_of(alone), guide.table_of(alone)] {
+      expect feasts[at].contains(part.words().list().join(" "))
+    }
+  }
+}
+
+test "leaving or the last turn ends a feast, and the next begins" with scenarios {
+  last_lines: List<Str> = each(["leave"], List.filled(12, "listen to Dove"))
+  printed = season_transcript(["Nobody"] + last_lines + ["Everybody"])
+  expect printed.contains("a hungry one. FEAST 2 OF 3 What is your name? \"Welcome")
+  expect printed.count("MY NAME IS EVERYBODY") == 1 and not printed.contains("To try this feast")
+}
+
+test "quitting ends a season, in a feast or at a later name prompt" with scenarios {
+  stop: List<Str> = each([], ["quit", "Everybody"], [" Exit! ", "Everybody"])
+  opening: List<Str> = ["Nobody", "Hornbill, who deserves the fish?"]
+  summary =
+    "Your season: Nobody 4. In all, 4. To try this season again, play with --season --seed 1."
+  expect season_transcript(opening + stop).ends_with("standards. {summary}")
+  expect season_transcript(opening + ["leave"] + stop).ends_with("What is your name? {summary}")
+}
+
+test "at the first name prompt, quit is only an unsuitable name" with scenarios {
+  printed = transcript(["quit", "Nobody"], options: each("", " --season"))
+  expect printed.contains("No host would say that") and printed.contains("Nobody scores 0.")
 }
 
 // Plays the moves, has the referee check all that is printed, and returns the ending.

@@ -6,6 +6,7 @@ import ./homecoming { Landing }
 import ./hosts { Bird }
 import ./question { Unclear }
 import ./reading { Reading }
+import ./season { Season }
 import ./sentence
 import ./words
 
@@ -166,6 +167,11 @@ pub fn ending(state: Game, left: Departure) -> Text {
   )
   lines.push("\n{state.name.title()} scores {score}. {verdict(score, landed)}")
   lines.join("\n")
+}
+
+pub fn summary(played: Season) -> Text {
+  scores = played.outcomes.map(outcome => "{outcome.name.title()} {outcome.score}")
+  "Your season: {scores.join(", ")}. In all, {played.total()}."
 }
 
 fn story(landed: Landing) -> Text {

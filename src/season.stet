@@ -1,0 +1,50 @@
+// Three feasts, one after another, and what Tortoise has to show for them.
+import ./deal { Deal }
+import ./game { Game }
+import ./homecoming
+import ./phrase { Phrase }
+
+pub const feasts = 3
+
+// What came of one feast.
+pub data Outcome { name: Phrase, score: Int }
+
+pub type Season {
+  pub readonly seed: Int,
+  pub readonly outcomes: List<Outcome> = [],
+  has_fallen: Bool = false,
+}
+
+pub fn Season.new(seed: Int) -> Season {
+  claim result.outcomes.is_empty()
+
+  Season { seed }
+}
+
+pub fn Season.is_over(self) -> Bool { @has_fallen or @outcomes.size >= feasts }
+
+// The number of the feast that comes next, counting from 1.
+pub fn Season.number(self) -> Int { @outcomes.size + 1 }
+
+pub fn Season.next_deal(self) -> Deal { deal.from_seed(i128(@seed) + @outcomes.size) }
+
+// Takes note of a feast that Tortoise has left.
+pub fn Season.record(edit self, ended: Game) {
+  require not @is_over() and ended.is_over()
+
+  // The feast is listed once, after the earlier ones, and adds its own score to the total.
+  claim @outcomes.size == old @outcomes.size + 1
+  claim @outcomes[..@outcomes.size - 1] == old @outcomes
+  claim @outcomes[@outcomes.size - 1].name == ended.name
+  claim @total()
+    == (old self).total() + homecoming.score(ended.feast, homecoming.landing(ended.flock))
+
+  // Only a fall cuts the season short.
+  claim @is_over() == (@outcomes.size == 3 or ended.flock.feathers() < 7)
+
+  landed = homecoming.landing(ended.flock)
+  @outcomes.push(Outcome { name: ended.name, score: homecoming.score(ended.feast, landed) })
+  @has_fallen = landed != :flight
+}
+
+pub fn Season.total(self) -> Int { @outcomes.sum(outcome => outcome.score) }

@@ -1,0 +1,54 @@
+// Whole games that the owner wrote out, compared byte for byte with what the program prints.
+import server/scenarios { run_command }
+import ./main
+
+fn expect_printed(expected: [u8], args: Str, lines: [Str]) {
+  scenarios.run(main.main, autostart: false, () => {
+    result = run_command(args, input: lines.map(line => "{line}\n").join(""))
+    expect result.exit_code == 0 and result.stderr == ""
+    expect result.stdout == expected.utf8_lossy()
+  })
+}
+
+const one_feast: [u8] = embed "transcripts/one_feast.txt"
+
+test "without --season, there is one feast" with scenarios {
+  expect_printed(one_feast, "--seed 1", [
+    "Nobody",
+    "Hornbill, who deserves the fish?",
+    "hosts",
+    "leave",
+    "Everybody",
+  ])
+}
+
+const no_name: [u8] = embed "transcripts/no_name.txt"
+
+test "a season in which no name is taken has no summary" with scenarios {
+  expect_printed(no_name, "--season --seed 1", [])
+}
+
+const exit_at_prompt: [u8] = embed "transcripts/exit_at_prompt.txt"
+
+test "exit at the second name prompt ends the season" with scenarios {
+  expect_printed(exit_at_prompt, "--season --seed 7", [
+    "All of You",
+    "leave",
+    "exit",
+    "Nobody",
+  ])
+}
+
+const fall: [u8] = embed "transcripts/fall.txt"
+
+test "a fall ends the season" with scenarios {
+  expect_printed(fall, "--season --seed 1", [
+    "Nobody",
+    "Hornbill, who deserves the stool?",
+    "Hornbill, may I have the mat?",
+    "Weaver, is the yam taken?",
+    "leave",
+    "Everybody",
+    "leave",
+  ])
+}
