@@ -1,4 +1,5 @@
 // How each bird feels about Tortoise, and how many of its feathers he still wears.
+import arrays
 import ./hosts { Bird }
 
 pub const wary_at = 4
@@ -46,6 +47,19 @@ pub fn Flock.new() -> Flock { Flock {} }
 
 pub fn Flock.of(self, bird: Bird) -> Attitude { @attitudes[Int(bird)] }
 
+// The birds as they begin the next feast, after Tortoise was blamed for this many mishaps.
+pub fn Flock.with_grudges(self, mishaps: Size) -> Flock {
+  claim every bird: Bird { result.of(bird).wariness == @of(bird).wariness / 2 + mishaps }
+  claim every bird: Bird { result.of(bird).feathers == @of(bird).feathers }
+
+  Flock {
+    attitudes: arrays.map(@attitudes, was => Attitude {
+      ..was,
+      wariness: was.wariness / 2 + mishaps,
+    }),
+  }
+}
+
 // How many feathers Tortoise still has.
 pub fn Flock.feathers(self) -> Int { @attitudes.sum(attitude => attitude.feathers) }
 
@@ -86,4 +100,12 @@ test "each alarm costs a suspicious bird's feather, until it has both back" {
   expect [6, 1, 0, 5, 1].map(amount => birds.alarm(:dove, amount))
     == [false, true, false, true, false]
   expect birds.feathers() == 8
+}
+
+test "a grudge can make a bird suspicious, but costs no feather and returns none" {
+  var birds = Flock.new()
+  _ = birds.alarm(:dove, 11)
+  later = birds.with_grudges(2)
+  expect later.of(:dove) == Attitude { wariness: 7, feathers: 1 }
+  expect later.of(:eagle) == Attitude { wariness: 2, feathers: 2 }
 }

@@ -19,11 +19,15 @@ pub const calm_from_gift = 2
 pub const calm_from_favorite = 3
 pub const calm_from_chore = 2
 
+// What the birds bring to a feast from the earlier ones of a season.
+pub data Memory { flock: Flock = Flock.new() }
+
 pub type Game {
   pub readonly name: Phrase,
   pub readonly deal: Deal,
+  pub readonly memory: Memory,
   pub readonly feast: Feast = Feast.new(),
-  pub readonly flock: Flock = Flock.new(),
+  pub readonly flock: Flock,
   // The angles that have won a prize. Every bird heard, and none falls for one twice.
   pub readonly spent_angles: List<Angle> = [],
   pub readonly turns_left: Size = turns,
@@ -35,13 +39,16 @@ pub type Game {
   claim every method {
     feast.keeps_awards((old self).feast, @feast) and @name == old @name
   }
-  claim every method { identical(@deal, old @deal) }
+  claim every method { identical(@deal, old @deal) and @memory == old @memory }
   claim every method {
     every angle in (old self).spent_angles { @spent_angles.has(angle) }
   }
 
   // Only a host's reply awards anything.
   claim every method except [ask] { feast.awards_nothing((old self).feast, @feast) }
+
+  // He never has more of a bird's feathers than he came with.
+  claim every bird: Bird { @flock.of(bird).feathers <= @memory.flock.of(bird).feathers }
 
   // Feathers go only to suspicion, and only at a question or on leaving.
   claim every method { flock.reclaims_fairly((old self).flock, @flock) }
@@ -75,12 +82,14 @@ spec fn lists_lost_feathers(reclaimed: [Bird], was: Flock, now: Flock) -> Bool {
   }
 }
 
-pub fn Game.new(name: Phrase, dealt: Deal) -> Game {
-  claim result.name == name
+pub fn Game.new(name: Phrase, dealt: Deal, memory: Memory = Memory {}) -> Game {
+  claim result.name == name and result.memory == memory and result.flock == memory.flock
   claim every portion in result.feast.portions { portion.holder is none }
-  claim every bird: Bird { result.flock.of(bird).feathers == flock.feathers_lent }
+  claim if memory == (Memory {}) {
+    every bird: Bird { result.flock.of(bird).feathers == flock.feathers_lent }
+  }
 
-  Game { name, deal: dealt }
+  Game { name, deal: dealt, memory, flock: memory.flock }
 }
 
 pub fn Game.is_over(self) -> Bool { @turns_left == 0 }
@@ -311,4 +320,16 @@ pub fn Game.leave(edit self) -> Departure {
 
   @turns_left = 0
   Departure { shirked, reclaimed }
+}
+
+// What the birds bring to the next feast, once Tortoise has left this one.
+pub fn Game.remembered(self) -> Memory {
+  require @is_over()
+  claim every bird: Bird {
+    result.flock.of(bird).wariness
+      == @flock.of(bird).wariness / 2 + @feast.won(:calabash) + @feast.won(:honey)
+  }
+
+  mishaps = Item.all.sum(item => if item.kind == :mishap { @feast.won(item) } else { 0 })
+  Memory { flock: @flock.with_grudges(mishaps) }
 }

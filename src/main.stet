@@ -7,7 +7,7 @@ import ./command { Command }
 import ./deal { Deal }
 import ./feast
 import ./flock
-import ./game { Game }
+import ./game { Game, Memory }
 import ./guide
 import ./naming
 import ./narration
@@ -27,7 +27,7 @@ const page_width = 78
 
 // A feast is one game, and only the answer to a typed line makes a move in it, until Tortoise
 // leaves.
-claim before Game.new(_, _) inside attend { not Game.new called }
+claim before Game.new(_, _, _) inside attend { not Game.new called }
 claim before Game.leave(_) inside attend { not Game.leave called }
 claim never uses Game.ask except [respond]
 claim never uses Game.share except [respond]
@@ -139,8 +139,10 @@ fn respond(edit state: Game, line: Str) -> Text? {
 data Visit { ended: Game, has_quit: Bool }
 
 // Plays one feast, from the welcome to the landing.
-fn attend(edit input: io.Reader, name: Phrase, dealt: Deal) -> Visit {
-  var state = Game.new(name, dealt), has_quit = false
+fn attend(edit input: io.Reader, name: Phrase, dealt: Deal, memory: Memory) -> Visit {
+  claim if succeeds { result.ended.name == name and result.ended.memory == memory }
+
+  var state = Game.new(name, dealt, memory), has_quit = false
   show("\n{guide.welcome(state)}")
   while not state.is_over() {
     show("\n{narration.status(state)}")
@@ -164,7 +166,7 @@ fn play_feast(edit input: io.Reader, seed: Int) {
   claim attend.calls.size <= 1
 
   name = ask_name(edit input, may_quit: false) else return
-  _ = attend(edit input, name, deal.from_seed(seed))
+  _ = attend(edit input, name, deal.from_seed(seed), Memory {})
   show("To try this feast under another name, play with --seed {seed}.")
 }
 
@@ -173,7 +175,7 @@ fn play_season(edit input: io.Reader, seed: Int) {
   while not played.is_over() {
     show("\nFEAST {played.number()} OF {season.feasts}")
     name = ask_name(edit input, may_quit: played.number() > 1) else break
-    visit = attend(edit input, name, played.next_deal())
+    visit = attend(edit input, name, played.next_deal(), played.memory)
     played.record(visit.ended)
     if visit.has_quit { break }
   }

@@ -167,6 +167,27 @@ test "at the first name prompt, quit is only an unsuitable name" with scenarios 
   expect printed.contains("No host would say that") and printed.contains("Nobody scores 0.")
 }
 
+test "a bird's grudge is half its wariness, and 1 for each mishap at the last feast"
+    with scenarios {
+  blamed: List<Str> = ["Nobody", "Dove, who took the honey?", "Dove, who cracked the calabash?"]
+  printed = season_transcript(blamed + ["leave", "Everybody", "leave", "You"])
+  expect printed.contains(
+    "[12 turns, 10 feathers | Eagle 3, Hornbill 3, Weaver 3, Dove 3, Parrot 3]"
+  )
+  expect printed.contains(
+    "[12 turns, 10 feathers | Eagle 1, Hornbill 1, Weaver 1, Dove 1, Parrot 1]"
+  )
+}
+
+test "a grudge counts the chores that were shirked, and a lost feather stays lost" with scenarios {
+  greedy: List<Str> = ["Nobody", "Hornbill, who deserves the yam?", "May I have the fish?"]
+  printed = season_transcript(greedy + ["leave", "Everybody", "table"])
+  expect printed.contains(
+    "[12 turns, 9 feathers | Eagle 2, Hornbill 4?, Weaver 2, Dove 2, Parrot 3]"
+  )
+  expect not printed.contains("Yours:") and not printed.contains("won't win again")
+}
+
 // Plays the moves, has the referee check all that is printed, and returns the ending.
 fn refereed(name: Str, offer: Str, seed: Int, moves: [Move]) -> Text {
   printed = transcript([name, moves.map(move => move.line(offer)).join("\n")], seed)

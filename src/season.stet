@@ -1,7 +1,8 @@
 // Three feasts, one after another, and what Tortoise has to show for them.
 import ./deal { Deal }
-import ./game { Game }
+import ./game { Game, Memory }
 import ./homecoming
+import ./hosts { Bird }
 import ./phrase { Phrase }
 
 pub const feasts = 3
@@ -12,11 +13,18 @@ pub data Outcome { name: Phrase, score: Int }
 pub type Season {
   pub readonly seed: Int,
   pub readonly outcomes: List<Outcome> = [],
+  pub readonly memory: Memory = Memory {},
   has_fallen: Bool = false,
 }
+  // No feather comes back.
+  claim every method {
+    every bird: Bird {
+      @memory.flock.of(bird).feathers <= (old self).memory.flock.of(bird).feathers
+    }
+  }
 
 pub fn Season.new(seed: Int) -> Season {
-  claim result.outcomes.is_empty()
+  claim result.outcomes.is_empty() and result.memory == (Memory {})
 
   Season { seed }
 }
@@ -31,6 +39,12 @@ pub fn Season.next_deal(self) -> Deal { deal.from_seed(i128(@seed) + @outcomes.s
 // Takes note of a feast that Tortoise has left.
 pub fn Season.record(edit self, ended: Game) {
   require not @is_over() and ended.is_over()
+  proved require ended.memory == @memory
+
+  // He comes to the next feast with just the feathers that he left this one with.
+  claim every bird: Bird {
+    @memory.flock.of(bird).feathers == ended.flock.of(bird).feathers
+  }
 
   // The feast is listed once, after the earlier ones, and adds its own score to the total.
   claim @outcomes.size == old @outcomes.size + 1
@@ -44,6 +58,7 @@ pub fn Season.record(edit self, ended: Game) {
 
   landed = homecoming.landing(ended.flock)
   @outcomes.push(Outcome { name: ended.name, score: homecoming.score(ended.feast, landed) })
+  @memory = ended.remembered()
   @has_fallen = landed != :flight
 }
 
