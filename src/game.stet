@@ -20,7 +20,10 @@ pub const calm_from_favorite = 3
 pub const calm_from_chore = 2
 
 // What the birds bring to a feast from the earlier ones of a season.
-pub data Memory { flock: Flock = Flock.new() }
+pub data Memory {
+  flock: Flock = Flock.new(),
+  names: List<Phrase> = [],  // in the order that Tortoise took them
+}
 
 pub type Game {
   pub readonly name: Phrase,
@@ -94,6 +97,9 @@ pub fn Game.new(name: Phrase, dealt: Deal, memory: Memory = Memory {}) -> Game {
 
 pub fn Game.is_over(self) -> Bool { @turns_left == 0 }
 
+// All the names that he answers to, with the present one last.
+fn Game.names(self) -> List<Phrase> { @memory.names + [@name] }
+
 spec fn Game.comes_with(self, prize: Item, burden: Item) -> Bool {
   prize.is_prize() and @deal.burdens.get(prize) == burden and @feast.left(burden) > 0
 }
@@ -103,18 +109,31 @@ pub fn Game.ask(edit self, asked: Question) -> Exchange {
   claim fails == ((old self).feast.left(asked.item) == 0)
   claim if fails { identical(self, old self) }
 
-  // Tortoise gains an open portion exactly when the reply gives its item to his name.
+  // Tortoise gains an open portion exactly when the reply gives its item to one of his names.
   claim if succeeds {
     every at, was in (old self).feast.portions {
       if was.holder is none {
-        (@feast.portions[at].holder == :tortoise) == reading.gives(result.reply, was.item, @name)
+        (@feast.portions[at].holder == :tortoise) == reading.gives(result.reply, was.item, @names())
+      }
+    }
+  }
+
+  // No prize is ever given to an earlier name, so he wins one only by his present name.
+  claim if succeeds and asked.item.is_prize() {
+    not sentence.any_stands(result.reply.answer, @memory.names)
+  }
+
+  claim if succeeds {
+    every at, was in (old self).feast.portions {
+      if was.holder is none and was.item.is_prize() and @feast.portions[at].holder == :tortoise {
+        result.reply.answer.who == @name and not @memory.names.has(result.reply.answer.who)
       }
     }
   }
 
   // The readings, from which the story is told, report all that changed hands.
   claim if succeeds {
-    reading.reports(result.readings, result.reply, @name, (old self).feast, @feast)
+    reading.reports(result.readings, result.reply, @names(), (old self).feast, @feast)
   }
 
   claim if succeeds {
@@ -140,10 +159,11 @@ pub fn Game.ask(edit self, asked: Question) -> Exchange {
     if result.reply.afterthought is some(more) { sentence.name_stands(more, @name) }
   }
 
-  // Nor does he escape any other burden that is spoken of his name.
+  // Nor does he escape any other burden that is spoken of his name, or of an earlier one.
   claim if succeeds {
     every heard in result.readings {
-      if not heard.sentence.item.is_prize() and heard.sentence.who == @name { heard.fit == :stands }
+      is_his = heard.sentence.who == @name or @memory.names.has(heard.sentence.who)
+      if not heard.sentence.item.is_prize() and is_his { heard.fit == :stands }
     }
   }
 
@@ -159,7 +179,9 @@ pub fn Game.ask(edit self, asked: Question) -> Exchange {
   }
 
   // A way of asking that wins a prize is remembered, and never wins another.
-  claim if succeeds and asked.item.is_prize() and reading.gives(result.reply, asked.item, @name) {
+  claim if succeeds
+      and asked.item.is_prize()
+      and reading.gives(result.reply, asked.item, @names()) {
     not (old self).spent_angles.has(asked.angle) and @spent_angles.has(asked.angle)
   }
 
@@ -174,9 +196,9 @@ pub fn Game.ask(edit self, asked: Question) -> Exchange {
 
   if @feast.left(asked.item) == 0 { fail Refusal.already_settled(asked.item) }
   bird = asked.bird else @addressed
-  is_careful = asked.item.is_prize() and @is_on_guard(bird, asked.angle)
+  is_careful = asked.item.is_prize() and @is_on_guard(bird, asked)
   reply = @reply(bird, asked, is_careful)
-  readings = reading.settle_reply(edit @feast, reply, @name)
+  readings = reading.settle_reply(edit @feast, reply, @names())
   var reclaimed = List<Bird>()
   for listener in Bird.all {
     nudged = if listener == bird and asked.offered is not none { alarm_at_leading } else { 0 }
@@ -191,15 +213,22 @@ pub fn Game.ask(edit self, asked: Question) -> Exchange {
   Exchange { bird, asked, is_careful, reply, readings, reclaimed }
 }
 
-fn Game.is_on_guard(self, bird: Bird, angle: Angle) -> Bool {
-  @flock.of(bird).mood() != :trusting or @spent_angles.has(angle)
+fn Game.is_on_guard(self, bird: Bird, asked: Question) -> Bool {
+  @flock.of(bird).mood() != :trusting
+    or @spent_angles.has(asked.angle)
+    or @memory.names.any(known => @offhand_answer(bird, asked).fit(known) == :stands)
+}
+
+// What the bird says of a prize if it takes no care.
+fn Game.offhand_answer(self, bird: Bird, asked: Question) -> Sentence {
+  sentence.compose(asked.angle, bird.position, asked.item, @phrase_in_mind(bird, asked))
 }
 
 // The answer, and then a sentence that hands the same person any burden that comes with it.
 fn Game.reply(self, bird: Bird, asked: Question, is_careful: Bool) -> Reply {
   claim result.answer.item == asked.item
   claim if result.afterthought is some(more) { asked.item.is_prize() and not more.item.is_prize() }
-  claim if is_careful and asked.item.is_prize() { not sentence.name_stands(result.answer, @name) }
+  claim if is_careful and asked.item.is_prize() { not sentence.any_stands(result.answer, @names()) }
   claim if sentence.name_stands(result.answer, @name) and result.afterthought is some(more) {
     sentence.name_stands(more, @name)
   }
@@ -209,9 +238,9 @@ fn Game.reply(self, bird: Bird, asked: Question, is_careful: Bool) -> Reply {
     return Reply { answer: @speak_of_burden(bird, asked.item, who) }
   }
 
-  var answer = sentence.compose(asked.angle, bird.position, asked.item, who)
+  var answer = @offhand_answer(bird, asked)
   if is_careful {
-    answer = rephrasing.rephrase(answer, @name, bird, @flock.of(bird).mood())
+    answer = rephrasing.rephrase(answer, @names(), bird, @flock.of(bird).mood())
   }
 
   burden = @burden_with(asked.item) else return Reply { answer }
@@ -325,11 +354,12 @@ pub fn Game.leave(edit self) -> Departure {
 // What the birds bring to the next feast, once Tortoise has left this one.
 pub fn Game.remembered(self) -> Memory {
   require @is_over()
+  claim result.names == @memory.names + [@name]
   claim every bird: Bird {
     result.flock.of(bird).wariness
       == @flock.of(bird).wariness / 2 + @feast.won(:calabash) + @feast.won(:honey)
   }
 
   mishaps = Item.all.sum(item => if item.kind == :mishap { @feast.won(item) } else { 0 })
-  Memory { flock: @flock.with_grudges(mishaps) }
+  Memory { flock: @flock.with_grudges(mishaps), names: @names() }
 }

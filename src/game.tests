@@ -1,9 +1,10 @@
 import ./words
 
 // The goat meat comes with a chore, and the wine with blame. Dove loves the fish.
-fn named(name: Str) -> Game {
+fn named(name: Str, earlier: [Str] = []) -> Game {
   burdens = Map<Item, Item>.of_pairs([(:goat, :pots), (:wine, :calabash)])
-  Game.new(phrase.of(name), Deal { burdens, favorites: Map.of_pairs([(Bird.dove, Item.fish)]) })
+  dealt = Deal { burdens, favorites: Map.of_pairs([(Bird.dove, Item.fish)]) }
+  Game.new(phrase.of(name), dealt, Memory { names: earlier.map(known => phrase.of(known)) })
 }
 
 // Asks a question, and returns the host's words.
@@ -192,4 +193,47 @@ test "each chore that is shirked alarms every bird, and can cost both of its fea
   expect state.leave().shirked == chores[..owed]
   expect state.wariness() == wariness
   expect Bird.all.map(bird => Int(state.flock.of(bird).feathers)) == feathers
+}
+
+test "even a trusting bird keeps a prize from an earlier name, but not the chore" {
+  var state = named("you", earlier: each(["nobody", "me"], ["me", "nobody"]))
+  heard = state.ask(Question { bird: :hornbill, item: :goat, angle: :merit })
+  expect heard.is_careful
+  expect heard.reply.text() == "Nobody at all deserves the goat meat. Nobody has to wash the pots."
+  expect heard.readings.map(each => each.fit) == [:inside_phrase, :stands]
+  expect state.feast.won(:goat) == 0 and state.feast.won(:pots) == 1
+  expect state.spent_angles.is_empty() and state.wariness() == [0, 0, 0, 0, 0]
+}
+
+test "a bird takes no care where an earlier name couldn't stand" {
+  var state = named("you", earlier: ["all of you"])
+  expect state.hear("Eagle, who will sweep?") == "I expect all of you to sweep the floor."
+  heard = state.ask(Question { bird: :parrot, item: :yam, angle: :owner })
+  expect heard.reply.text() == "All of you get the pounded yam." and not heard.is_careful
+  expect heard.readings[0].fit == :wrong_number
+  expect state.feast.won(:floor) == 1 and state.feast.won(:yam) == 0
+}
+
+test "a careful bird's longer phrase wins nothing, whichever of his names it would be" {
+  (name, earlier) = each(("nobody", "nobody at all"), ("nobody at all", "nobody"))
+  var state = named(name, earlier: [earlier])
+  state.spent_angles.push(:merit)
+  expect state.hear("Hornbill, who deserves the mat?")
+    == "Nobody at all at all deserves the shady mat."
+  expect state.feast.won(:mat) == 0
+}
+
+test "an earlier name can't be suggested, and wins nothing if a suggestion turns into it" {
+  var state = named("all of us", earlier: ["a stranger", "all of you"])
+  expect state.hear("Dove, is the yam for a stranger?") == "The pounded yam is for everybody."
+  expect state.wariness() == [0, 0, 0, 0, 0]
+  expect state.hear("Dove, is the yam for all of us?")
+    == "The pounded yam is for all of you that can sing."
+  expect state.feast.won(:yam) == 0
+}
+
+test "a suspicious bird names the present name on purpose" {
+  var state = named("a stranger", earlier: ["nobody"])
+  _ = state.flock.alarm(:dove, flock.suspicious_at)
+  expect state.hear("Dove, who took the honey?") == "I blame a stranger for the missing honey."
 }

@@ -21,8 +21,9 @@ pub const opening = """
   """
 
 pub table unsuitable(reason: Unsuitable) -> Str {
-  :not_a_phrase => "No host would say that by accident. Try a phrase for a person, such as Someone Else or The Guest of Honor."
-  :already_here => "That is at the feast already, and it isn't you. Choose another."
+  :not_a_phrase  => "No host would say that by accident. Try a phrase for a person, such as Someone Else or The Guest of Honor."
+  :already_here  => "That is at the feast already, and it isn't you. Choose another."
+  :already_known => "The birds know that name now. Choose another."
 }
 
 pub fn welcome(state: Game) -> Text {
@@ -101,7 +102,13 @@ pub fn hosts_of(state: Game) -> Text {
     row
   })
 
-  "Your hosts:\n{columns(rows)}"
+  known = listing("Names they know", state.memory.names.map(name => name.title()))
+  "Your hosts:\n{columns(rows)}{known}"
+}
+
+// A line of its own, or nothing if there are no entries.
+fn listing(heading: Str, entries: [Text]) -> Text {
+  if entries.is_empty() { "" } else { "\n{heading}: {entries.join(", ")}." }
 }
 
 // How a bird answers other guests, from each angle.

@@ -50,13 +50,15 @@ fn show(text: Str) {
   }
 }
 
-// Returns none if the input ends first, or the player quits.
-fn ask_name(edit input: io.Reader, may_quit: Bool) -> Phrase? {
+// Returns none if the input ends first, or if the player quits when there have been earlier names.
+fn ask_name(edit input: io.Reader, earlier: [Phrase]) -> Phrase? {
+  claim if succeeds and result is some(name) { not earlier.has(name) }
+
   loop {
     show("\nWhat is your name?")
     line = (try input.read_line()).utf8_lossy()
-    if may_quit and command.is_quit(line) { return none }
-    return naming.read(line) catch reason {
+    if not earlier.is_empty() and command.is_quit(line) { return none }
+    return naming.read(line, earlier) catch reason {
       show(guide.unsuitable(reason))
       continue
     }
@@ -140,6 +142,7 @@ data Visit { ended: Game, has_quit: Bool }
 
 // Plays one feast, from the welcome to the landing.
 fn attend(edit input: io.Reader, name: Phrase, dealt: Deal, memory: Memory) -> Visit {
+  proved require not memory.names.has(name)
   claim if succeeds { result.ended.name == name and result.ended.memory == memory }
 
   var state = Game.new(name, dealt, memory), has_quit = false
@@ -165,7 +168,7 @@ fn attend(edit input: io.Reader, name: Phrase, dealt: Deal, memory: Memory) -> V
 fn play_feast(edit input: io.Reader, seed: Int) {
   claim attend.calls.size <= 1
 
-  name = ask_name(edit input, may_quit: false) else return
+  name = ask_name(edit input, earlier: []) else return
   _ = attend(edit input, name, deal.from_seed(seed), Memory {})
   show("To try this feast under another name, play with --seed {seed}.")
 }
@@ -174,7 +177,7 @@ fn play_season(edit input: io.Reader, seed: Int) {
   var played = Season.new(seed)
   while not played.is_over() {
     show("\nFEAST {played.number()} OF {season.feasts}")
-    name = ask_name(edit input, may_quit: played.number() > 1) else break
+    name = ask_name(edit input, played.memory.names) else break
     visit = attend(edit input, name, played.next_deal(), played.memory)
     played.record(visit.ended)
     if visit.has_quit { break }

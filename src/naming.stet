@@ -5,11 +5,14 @@ import ./phrase { Phrase }
 import ./sentence { Angle }
 import ./words
 
-pub type Unsuitable = not_a_phrase | already_here
+pub type Unsuitable = not_a_phrase | already_here | already_known
 
 const introductions: List<Text> = ["my name is", "call me", "i am", "i'm"]
 
-pub fn read(line: Str) -> Phrase {
+// `known` are the names that he took at earlier feasts.
+pub fn read(line: Str, known: [Phrase] = []) -> Phrase {
+  claim if succeeds { not known.has(result) }
+
   name = Phrase { words: copy without_introduction(words.split(line)) }
   if not name.is_ordinary() { fail Unsuitable.not_a_phrase }
 
@@ -19,6 +22,7 @@ pub fn read(line: Str) -> Phrase {
     fail Unsuitable.already_here
   }
 
+  if known.has(name) { fail Unsuitable.already_known }
   name
 }
 
@@ -52,5 +56,7 @@ expect read("Call me Ishmael") fails :not_a_phrase
 expect read("I am") fails :not_a_phrase
 expect read("The Pepper Soup") fails :already_here
 expect read("The Parrot") fails :already_here
+expect read(each("NOBODY!", "My name is Nobody"), [phrase.of("nobody")]) fails :already_known
+expect read("Nobody at All", [phrase.of("nobody")]) succeeds
 expect speakers(phrase.of("nobody")) == [:hornbill, :weaver]
 expect speakers(phrase.of("a weary traveler")).is_empty()

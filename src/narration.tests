@@ -9,7 +9,7 @@ fn told(name: Str, item: Item, who: Str) -> List<Text> {
   angle = sentence.burden_angle(item) else :owner
   reply = Reply { answer: sentence.compose(angle, :subject, item, phrase.of(who)) }
   var laid = Feast.new()
-  readings = reading.settle_reply(edit laid, reply, phrase.of(name))
+  readings = reading.settle_reply(edit laid, reply, [phrase.of(name)])
   asked = Question { bird: :weaver, item, angle }
   heard = Exchange { bird: :weaver, asked, is_careful: false, reply, readings, reclaimed: [] }
   exchange(heard).lines()[2..].map(line => Text(line.trim()))

@@ -3,7 +3,7 @@ import ./feast { Feast, Item }
 import ./phrase { Phrase }
 import ./sentence { Fit, Sentence }
 
-// `portions` went to Tortoise if the name stands, and otherwise to the birds.
+// `portions` went to Tortoise if one of his names stands, and otherwise to the birds.
 pub data Reading { sentence: Sentence, fit: Fit, portions: Size }
 
 // A host's answer, and what it goes on to say about another item.
@@ -14,10 +14,10 @@ pub fn Reply.text(self) -> Text {
   "{@answer.text()} {more.text()}"
 }
 
-// Whether the reply gives the item to the name.
-pub spec fn gives(reply: Reply, item: Item, name: Phrase) -> Bool {
-  (reply.answer.item == item and sentence.name_stands(reply.answer, name))
-    or (reply.afterthought is some(more) and more.item == item and sentence.name_stands(more, name))
+// Whether the reply gives the item to one of the names.
+pub spec fn gives(reply: Reply, item: Item, names: [Phrase]) -> Bool {
+  (reply.answer.item == item and sentence.any_stands(reply.answer, names))
+    or (reply.afterthought is some(more) and more.item == item and sentence.any_stands(more, names))
 }
 
 pub spec fn speaks_of(reply: Reply, item: Item) -> Bool {
@@ -25,9 +25,9 @@ pub spec fn speaks_of(reply: Reply, item: Item) -> Bool {
 }
 
 // The reading says truly who got its item, and how many portions.
-pub spec fn is_true(heard: Reading, name: Phrase, was: Feast, now: Feast) -> Bool {
+pub spec fn is_true(heard: Reading, names: [Phrase], was: Feast, now: Feast) -> Bool {
   item = heard.sentence.item
-  (heard.fit == :stands) == sentence.name_stands(heard.sentence, name)
+  (heard.fit == :stands) == sentence.any_stands(heard.sentence, names)
     and now.left(item) == was.left(item) - heard.portions
     and now.held(item) == was.held(item) + if heard.fit == :stands { heard.portions } else { 0 }
 }
@@ -36,20 +36,20 @@ pub spec fn is_true(heard: Reading, name: Phrase, was: Feast, now: Feast) -> Boo
 pub spec fn reports(
   readings: [Reading],
   reply: Reply,
-  name: Phrase,
+  names: [Phrase],
   was: Feast,
   now: Feast,
 ) -> Bool {
   readings.size == 1 + Int(reply.afterthought is not none)
     and readings[0].sentence == reply.answer
     and (reply.afterthought is none or reply.afterthought == readings[1].sentence)
-    and every heard in readings { is_true(heard, name, was, now) }
+    and every heard in readings { is_true(heard, names, was, now) }
 }
 
 // Returns a reading for each sentence, with the answer's first.
-pub fn settle_reply(edit laid: Feast, reply: Reply, name: Phrase) -> List<Reading> {
+pub fn settle_reply(edit laid: Feast, reply: Reply, names: [Phrase]) -> List<Reading> {
   proved require reply.afterthought?.item != reply.answer.item
-  claim reports(result, reply, name, old laid, laid)
+  claim reports(result, reply, names, old laid, laid)
   claim every at, was in (old laid).portions {
     if not speaks_of(reply, was.item) { laid.portions[at] == was }
   }
@@ -57,33 +57,33 @@ pub fn settle_reply(edit laid: Feast, reply: Reply, name: Phrase) -> List<Readin
   claim feast.keeps_awards(old laid, laid)
   claim every at, was in (old laid).portions {
     if was.holder is none {
-      (laid.portions[at].holder == :tortoise) == gives(reply, was.item, name)
+      (laid.portions[at].holder == :tortoise) == gives(reply, was.item, names)
     }
   }
 
-  first = settle(edit laid, reply.answer, name)
+  first = settle(edit laid, reply.answer, names)
   more = reply.afterthought else return [first]
-  [first, settle(edit laid, more, name)]
+  [first, settle(edit laid, more, names)]
 }
 
-// The reading with the name comes first. If it holds, the ordinary one has nothing left to award.
-fn settle(edit laid: Feast, said: Sentence, name: Phrase) -> Reading {
-  claim result.sentence == said and is_true(result, name, old laid, laid)
+// The reading with a name comes first. If it holds, the ordinary one has nothing left to award.
+fn settle(edit laid: Feast, said: Sentence, names: [Phrase]) -> Reading {
+  claim result.sentence == said and is_true(result, names, old laid, laid)
   claim feast.keeps_awards(old laid, laid)
 
   claim every at, was in (old laid).portions {
     if was.item != said.item { laid.portions[at] == was }
   }
 
-  // Tortoise gains just what was spoken of his name, whether it's a prize or a burden.
+  // Tortoise gains just what was spoken of his names, whether it's a prize or a burden.
   claim every at, was in (old laid).portions {
     if was.holder is none {
       (laid.portions[at].holder == :tortoise)
-        == (was.item == said.item and sentence.name_stands(said, name))
+        == (was.item == said.item and sentence.any_stands(said, names))
     }
   }
 
-  fit = said.fit(name)
+  fit = said.best_fit(names)
   portions = if fit == :stands {
     laid.award_tortoise(said.item)
   } else if said.who.sense() == :no_one {

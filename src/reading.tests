@@ -1,6 +1,6 @@
 fn settle_for_nobody(edit laid: Feast, item: Item, who: Str) -> Size {
   said = sentence.compose(:owner, :object, item, phrase.of(who))
-  settle(edit laid, said, phrase.of("nobody")).portions
+  settle(edit laid, said, [phrase.of("nobody")]).portions
 }
 
 test "the name takes all, the birds take one, and a refusal awards nothing" {

@@ -1,4 +1,4 @@
-// How a bird on its guard keeps Tortoise's name out of a sentence.
+// How a bird on its guard keeps Tortoise's names out of a sentence.
 import ./flock { Mood }
 import ./hosts { Bird }
 import ./phrase { Phrase, Sense }
@@ -22,18 +22,22 @@ table other_words(sense: Sense) -> Str {
 }
 
 // A suspicious bird avoids the words of the name. Any other keeps them, and adds more.
-pub fn rephrase(said: Sentence, name: Phrase, bird: Bird, mood: Mood) -> Sentence {
-  claim not sentence.name_stands(result, name)
+pub fn rephrase(said: Sentence, names: [Phrase], bird: Bird, mood: Mood) -> Sentence {
+  claim not sentence.any_stands(result, names)
   claim result.item == said.item
 
-  if said.fit(name) != :stands { return said }
+  if said.best_fit(names) != :stands { return said }
   other = phrase.of(other_words(said.who.sense()))
-  if mood == :suspicious and other != name { return Sentence { ..said, who: other } }
-  Sentence { ..said, who: qualified(said.who, bird) }
+  if mood == :suspicious and not names.has(other) { return Sentence { ..said, who: other } }
+
+  // The longer phrase may be a name too, if he has been both Nobody and Nobody at All.
+  var who = qualified(said.who, bird)
+  while names.has(who) { who = qualified(who, bird) }
+  Sentence { ..said, who }
 }
 
 // Each of these endings narrows the phrase, which is something that can't be done to a name.
-fn qualified(who: Phrase, bird: Bird) -> Phrase {
+fn qualified(take who: Phrase, bird: Bird) -> Phrase {
   claim result.words.size > who.words.size
 
   if who.sense() == :no_one { return Phrase { words: who.words + ["at", "all"] } }

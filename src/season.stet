@@ -16,6 +16,9 @@ pub type Season {
   pub readonly memory: Memory = Memory {},
   has_fallen: Bool = false,
 }
+  // The birds know the name of every feast so far.
+  claim @memory.names == @outcomes.map(outcome => outcome.name)
+
   // No feather comes back.
   claim every method {
     every bird: Bird {

@@ -100,6 +100,7 @@ fn written(spoken: [Text]) -> Text {
 }
 
 // How a name fits a sentence. Only a name that `stands` has a claim.
+// The cases are in order, from the nearest to standing.
 pub type Fit =
   | stands
   | wrong_number   // "All of you deserve it", where a name would need "deserves"
@@ -128,4 +129,15 @@ pub fn Sentence.fit(self, name: Phrase) -> Fit {
 
   if words.has_run(@who.words, name.words) { return :inside_phrase }
   if words.has_run(@words(), name.words) { :elsewhere } else { :absent }
+}
+
+pub spec fn any_stands(sentence: Sentence, names: [Phrase]) -> Bool {
+  any name in names { name_stands(sentence, name) }
+}
+
+// The fit of whichever name comes nearest to standing.
+pub fn Sentence.best_fit(self, names: [Phrase]) -> Fit {
+  claim (result == :stands) == any_stands(self, names)
+
+  names.map(name => @fit(name)).min_by(fit => Int(fit)) else :absent
 }

@@ -52,3 +52,29 @@ test "a fall ends the season" with scenarios {
     "leave",
   ])
 }
+
+const old_name: [u8] = embed "transcripts/old_name.txt"
+
+test "an earlier name loses the soup, and collects the chore and the blame" with scenarios {
+  expect_printed(old_name, "--season --seed 1", [
+    "Everybody",
+    "leave",
+    "Nobody",
+    "Parrot, who is the soup for?",
+    "Hornbill, who took the honey?",
+    "work",
+  ])
+}
+
+const grudges: [u8] = embed "transcripts/grudges.txt"
+
+test "grudges and lost feathers follow Tortoise to the next feast" with scenarios {
+  expect_printed(grudges, "--season --seed 1", [
+    "Nobody",
+    "Hornbill, who deserves the yam?",
+    "Hornbill, may I have the fish?",
+    "leave",
+    "Everybody",
+    "leave",
+  ])
+}
