@@ -23,6 +23,7 @@ pub const calm_from_chore = 2
 pub data Memory {
   flock: Flock = Flock.new(),
   names: List<Phrase> = [],  // in the order that Tortoise took them
+  fooled: List<Bird> = [],   // the birds who were led into giving him a prize
 }
 
 pub type Game {
@@ -33,6 +34,9 @@ pub type Game {
   pub readonly flock: Flock,
   // The angles that have won a prize. Every bird heard, and none falls for one twice.
   pub readonly spent_angles: List<Angle> = [],
+  // The birds who have been led into giving a prize. They only learn from it once the feast is
+  // over.
+  fooled: List<Bird> = [],
   pub readonly turns_left: Size = turns,
   // The host who answers a question that names none.
   addressed: Bird = :eagle,
@@ -49,6 +53,8 @@ pub type Game {
 
   // Only a host's reply awards anything.
   claim every method except [ask] { feast.awards_nothing((old self).feast, @feast) }
+
+  claim every method except [ask] { @fooled == old @fooled }
 
   // He never has more of a bird's feathers than he came with.
   claim every bird: Bird { @flock.of(bird).feathers <= @memory.flock.of(bird).feathers }
@@ -68,6 +74,7 @@ pub type Refusal = already_settled(Item) | not_food(Item) | not_yours(Item) | no
 pub data Exchange {
   bird: Bird,
   asked: Question,
+  is_led: Bool,  // whether the bird took up a suggestion
   is_careful: Bool,
   reply: Reply,
   readings: List<Reading>,
@@ -87,6 +94,7 @@ spec fn lists_lost_feathers(reclaimed: [Bird], was: Flock, now: Flock) -> Bool {
 
 pub fn Game.new(name: Phrase, dealt: Deal, memory: Memory = Memory {}) -> Game {
   claim result.name == name and result.memory == memory and result.flock == memory.flock
+  claim result.fooled.is_empty()
   claim every portion in result.feast.portions { portion.holder is none }
   claim if memory == (Memory {}) {
     every bird: Bird { result.flock.of(bird).feathers == flock.feathers_lent }
@@ -185,6 +193,19 @@ pub fn Game.ask(edit self, asked: Question) -> Exchange {
     not (old self).spent_angles.has(asked.angle) and @spent_angles.has(asked.angle)
   }
 
+  // A bird that was fooled at an earlier feast isn't led, and one that is led to a prize is fooled.
+  claim if succeeds {
+    result.is_led
+      == (asked.offered is not none
+        and result.bird.can_be_led
+        and not @memory.fooled.has(result.bird))
+  }
+
+  claim if succeeds {
+    is_won = asked.item.is_prize() and sentence.name_stands(result.reply.answer, @name)
+    @fooled == if result.is_led and is_won { old @fooled + [result.bird] } else { old @fooled }
+  }
+
   // It costs at most one of each bird's feathers, and reports just those.
   claim every each: Bird {
     @flock.of(each).feathers >= (old self).flock.of(each).feathers - 1
@@ -206,11 +227,16 @@ pub fn Game.ask(edit self, asked: Question) -> Exchange {
     if @flock.alarm(listener, alarm) { reclaimed.push(listener) }
   }
 
-  if asked.item.is_prize() and readings[0].fit == :stands { @spent_angles.push(asked.angle) }
+  is_led = @suggestion_taken(bird, asked) is not none
+  if asked.item.is_prize() and readings[0].fit == :stands {
+    @spent_angles.push(asked.angle)
+    if is_led { @fooled.push(bird) }
+  }
+
   @addressed = bird
   @last_phrase = (reply.afterthought else reply.answer).who
   @turns_left -= 1
-  Exchange { bird, asked, is_careful, reply, readings, reclaimed }
+  Exchange { bird, asked, is_led, is_careful, reply, readings, reclaimed }
 }
 
 fn Game.is_on_guard(self, bird: Bird, asked: Question) -> Bool {
@@ -248,9 +274,14 @@ fn Game.reply(self, bird: Bird, asked: Question, is_careful: Bool) -> Reply {
 }
 
 fn Game.phrase_in_mind(self, bird: Bird, asked: Question) -> Phrase {
-  if bird.can_be_led and asked.offered is some(offered) { return offered }
-  bird.habit(asked.angle) else @last_phrase
+  @suggestion_taken(bird, asked) else bird.habit(asked.angle) else @last_phrase
 }
+
+fn Game.suggestion_taken(self, bird: Bird, asked: Question) -> Phrase? {
+  if @can_lead(bird) { asked.offered } else { none }
+}
+
+pub fn Game.can_lead(self, bird: Bird) -> Bool { bird.can_be_led and not @memory.fooled.has(bird) }
 
 // No bird takes care to spare Tortoise a burden, and a suspicious one names him on purpose.
 fn Game.speak_of_burden(self, bird: Bird, burden: Item, who: Phrase) -> Sentence {
@@ -355,11 +386,12 @@ pub fn Game.leave(edit self) -> Departure {
 pub fn Game.remembered(self) -> Memory {
   require @is_over()
   claim result.names == @memory.names + [@name]
+  claim result.fooled == @memory.fooled + @fooled
   claim every bird: Bird {
     result.flock.of(bird).wariness
       == @flock.of(bird).wariness / 2 + @feast.won(:calabash) + @feast.won(:honey)
   }
 
   mishaps = Item.all.sum(item => if item.kind == :mishap { @feast.won(item) } else { 0 })
-  Memory { flock: @flock.with_grudges(mishaps), names: @names() }
+  Memory { flock: @flock.with_grudges(mishaps), names: @names(), fooled: @memory.fooled + @fooled }
 }

@@ -237,3 +237,34 @@ test "a suspicious bird names the present name on purpose" {
   _ = state.flock.alarm(:dove, flock.suspicious_at)
   expect state.hear("Dove, who took the honey?") == "I blame a stranger for the missing honey."
 }
+
+// The next feast, with the same table.
+fn Game.followed_by(edit self, name: Str) -> Game {
+  _ = @leave()
+  Game.new(phrase.of(name), @deal, @remembered())
+}
+
+test "a bird that was led to a prize can be led for the rest of that feast, and at no later one" {
+  var first = named("a stranger")
+  _ = first.hear("Parrot, is the yam for a stranger?")
+  _ = first.share(:yam, :parrot)
+  expect first.hear("Parrot, may a stranger have the soup?").starts_with("A stranger may")
+  var second = first.followed_by("a friend")
+  expect second.hear("Parrot, is the yam for a friend?") == "Everybody gets the pounded yam."
+  expect second.wariness() == [1, 1, 1, 1, 5]
+  third = second.followed_by("a visitor")
+  expect Bird.all.filter(bird => third.can_lead(bird)) == [:weaver, :dove]
+}
+
+test "no other question fools a bird" {
+  (name, lines, won) = each(
+    ("nobody", ["Hornbill, does nobody deserve the yam?", "Who gets the soup?"], Item.yam),
+    ("nobody", ["Weaver, is the yam taken?", "Who gets the soup?"], Item.yam),
+    ("a stranger", ["Dove, will a stranger sweep?", "Parrot, who gets the yam?"], Item.yam),
+    ("all of you", ["Weaver, is the goat for all of us?", "Who gets the soup?"], Item.pots),
+  )
+  var state = named(name)
+  for line in lines { _ = state.hear(line) }
+  expect state.feast.won(won) > 0
+  expect state.followed_by("you").memory.fooled.is_empty()
+}

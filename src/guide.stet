@@ -35,13 +35,32 @@ pub fn welcome(state: Game) -> Text {
 fn first_hint(state: Game) -> Text {
   speakers = naming.speakers(state.name).map(bird => bird.label).join(" and ")
   hint = if speakers.is_empty() {
-    offer = echo.turned_around(state.name).words.join(" ")
-    "No host uses those words, so you'll have to suggest them: \"Dove, is the yam for {offer}?\" Once they've been said, Parrot may say them again."
+    "No host uses those words, {advice_to_lead(state)} Once they've been said, Parrot may say them again."
   } else {
     "On the way up you heard those very words from {speakers}. Now find the questions that bring them out. Ask who a thing is for, who may have it, who is next for it, who deserves it, whether it's taken, or whether any is left: \"Dove, who is the yam for?\""
   }
 
   "{hint} Type \"help\" for the rest."
+}
+
+// "All of us get the yam" would win nothing, so there is a second way to ask.
+const ways_to_lead: List<(Angle, Text)> = [
+  (:owner, "is the yam for"),
+  (:permission, "may the yam go to"),
+]
+
+// Offers the first question that a bird would answer with the name, where it can stand.
+fn advice_to_lead(state: Game) -> Text {
+  offer = echo.turned_around(state.name).words.join(" ")
+  for bird in [Bird.dove, :weaver, :parrot].filter(each => state.can_lead(each)) {
+    for (angle, asks) in ways_to_lead {
+      if sentence.compose(angle, bird.position, :yam, state.name).fit(state.name) == :stands {
+        return "so you'll have to suggest them: \"{bird.label}, {asks} {offer}?\""
+      }
+    }
+  }
+
+  "and none will borrow them from you any more."
 }
 
 pub fn help() -> Text {
@@ -103,7 +122,8 @@ pub fn hosts_of(state: Game) -> Text {
   })
 
   known = listing("Names they know", state.memory.names.map(name => name.title()))
-  "Your hosts:\n{columns(rows)}{known}"
+  fooled = Bird.all.filter(bird => state.memory.fooled.has(bird)).map(bird => Text(bird.label))
+  "Your hosts:\n{columns(rows)}{known}{listing("Won't be led again", fooled)}"
 }
 
 // A line of its own, or nothing if there are no entries.

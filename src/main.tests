@@ -188,6 +188,38 @@ test "a grudge counts the chores that were shirked, and a lost feather stays los
   expect not printed.contains("Yours:") and not printed.contains("won't win again")
 }
 
+test "the hosts who won't be led again are listed once each, in the hosts' order" with scenarios {
+  printed = season_transcript([
+    "A Stranger",
+    "Dove, is the fish for a stranger?",
+    "share fish with Dove",
+    "Dove, may a stranger have the wine?",
+    "share wine with Dove",
+    "Weaver, is the goat saved for a stranger?",
+    "leave",
+    "A Friend",
+    "hosts",
+  ])
+  expect printed.count("Names they know: A Stranger. Won't be led again: Weaver, Dove.") == 2
+  expect printed.contains("suggest them: \"Parrot, is the yam for a friend?\"")
+}
+
+test "the first hint leads only a bird that can be led, and wins" {
+  name =
+    phrase.of(each("a stranger", "you", "me", "all of us", "the guest and his wife", "the ibis"))
+  fooled = [Bird.weaver, :dove, :parrot].filter(_ => each(false, true))
+  var state = Game.new(name, deal.from_seed(1), Memory { fooled })
+  advice = guide.welcome(state).cut_text("suggest them: \"").1.map(rest => Text(rest.cut('"').0))
+
+  // Weaver and Parrot would say "I" for "me".
+  expect (advice is none) == (fooled.size == 3 or (name == phrase.of("me") and fooled.has(:dove)))
+  if advice is some(line) {
+    expect not fooled.any(bird => line.contains(bird.label))
+    _ = respond(edit state, line)
+    expect state.feast.won(:yam) == 6
+  }
+}
+
 // Plays the moves, has the referee check all that is printed, and returns the ending.
 fn refereed(name: Str, offer: Str, seed: Int, moves: [Move]) -> Text {
   printed = transcript([name, moves.map(move => move.line(offer)).join("\n")], seed)

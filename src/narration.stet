@@ -34,7 +34,7 @@ fn feathers_taken(reclaimed: [Bird]) -> List<Text> {
 
 fn nudge(heard: Exchange) -> Text {
   if heard.asked.offered is none { return "" }
-  if heard.bird.can_be_led { return ", and suggest an answer, which draws a sharp look" }
+  if heard.is_led { return ", and suggest an answer, which draws a sharp look" }
   ", and suggest an answer. But {heard.bird.label} never borrows a guest's words"
 }
 

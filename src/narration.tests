@@ -11,7 +11,16 @@ fn told(name: Str, item: Item, who: Str) -> List<Text> {
   var laid = Feast.new()
   readings = reading.settle_reply(edit laid, reply, [phrase.of(name)])
   asked = Question { bird: :weaver, item, angle }
-  heard = Exchange { bird: :weaver, asked, is_careful: false, reply, readings, reclaimed: [] }
+  heard = Exchange {
+    bird: :weaver,
+    asked,
+    is_led: false,
+    is_careful: false,
+    reply,
+    readings,
+    reclaimed: [],
+  }
+
   exchange(heard).lines()[2..].map(line => Text(line.trim()))
 }
 

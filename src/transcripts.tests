@@ -78,3 +78,41 @@ test "grudges and lost feathers follow Tortoise to the next feast" with scenario
     "leave",
   ])
 }
+
+const led_again: [u8] = embed "transcripts/led_again.txt"
+
+test "a bird that was led to a prize borrows no words at the next feast" with scenarios {
+  expect_printed(led_again, "--season --seed 1", [
+    "Nobody",
+    "Dove, is the fish for nobody?",
+    "leave",
+    "Someone Else",
+    "Dove, will someone else fetch the water?",
+    "Weaver, will nobody wash the pots?",
+    "Weaver, is the yam for someone else?",
+    "quit",
+    "Everybody",
+  ])
+}
+
+const whole_season: [u8] = embed "transcripts/whole_season.txt"
+
+test "a whole season, with a new name at each feast" with scenarios {
+  expect_printed(whole_season, "--season --seed 1", [
+    "Nobody",
+    "Hornbill, who deserves the soup?",
+    "leave",
+    "NOBODY!",
+    "The Next Guest",
+    "Dove, is the wine for the next guest?",
+    "hosts",
+    "leave",
+    "My name is Nobody",
+    "the next guest",
+    "Whoever Is Hungry",
+    "Weaver, is the fish for whoever is hungry?",
+    "hosts",
+    "leave",
+    "Everybody",
+  ])
+}
