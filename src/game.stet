@@ -274,7 +274,7 @@ fn Game.reply(self, bird: Bird, asked: Question, is_careful: Bool) -> Reply {
 }
 
 fn Game.phrase_in_mind(self, bird: Bird, asked: Question) -> Phrase {
-  @suggestion_taken(bird, asked) else bird.habit(asked.angle) else @last_phrase
+  @suggestion_taken(bird, asked) else @deal.habits.answer(bird, asked.angle) else @last_phrase
 }
 
 fn Game.suggestion_taken(self, bird: Bird, asked: Question) -> Phrase? {

@@ -5,7 +5,7 @@ import ./feast { Item }
 import ./flock
 import ./game { Game }
 import ./homecoming
-import ./hosts { Bird }
+import ./hosts { Bird, Habits }
 import ./naming { Unsuitable }
 import ./sentence { Angle }
 import ./words
@@ -132,10 +132,10 @@ fn listing(heading: Str, entries: [Text]) -> Text {
 }
 
 // How a bird answers other guests, from each angle.
-pub fn overheard(bird: Bird) -> Text {
+pub fn overheard(bird: Bird, habits: Habits) -> Text {
   var rows = List<List<Text>>()
   for angle in Angle.all {
-    who = bird.habit(angle) else return "{bird.label} only {bird.manner}."
+    who = habits.answer(bird, angle) else return "{bird.label} only {bird.manner}."
     rows.push(["  {topic(angle)}", "\"{words.capitalize(who.words.join(" "))}.\""])
   }
 

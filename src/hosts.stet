@@ -1,4 +1,5 @@
 // The birds who give the feast, and how each of them talks.
+import random
 import ./phrase { Phrase }
 import ./sentence { Angle, Position }
 
@@ -12,7 +13,8 @@ pub table Bird | label: Str | position: Position | can_be_led: Bool | manner: St
   parrot       | "Parrot"   | :subject           | true             | "repeats whichever phrase was spoken last"
 }
 
-// The phrase that comes to a bird by itself. The player's puzzle is to find their name in here.
+// The phrase that comes to a bird by itself, unless its habits have been shuffled. The player's
+// puzzle is to find their name in here.
 table usual_words(bird: Bird, angle: Angle) -> Str? {
   :eagle    | :owner or :spare or :merit or :duty      => "all of you"
   :eagle    | :order or :promise                       => "the guest of honor"
@@ -33,6 +35,47 @@ table usual_words(bird: Bird, angle: Angle) -> Str? {
 }
 
 pub fn Bird.habit(self, angle: Angle) -> Phrase? { phrase.of(try usual_words(self, angle)) }
+
+// How the birds answer at one feast. Where `moved` has another angle, a bird gives the answer that
+// it usually gives to that one.
+pub type Habits { moved: Map<(Bird, Angle), Angle> = Map() }
+
+pub fn Habits.usual() -> Habits { Habits {} }
+
+pub fn Habits.answer(self, bird: Bird, angle: Angle) -> Phrase? {
+  bird.habit(@moved.get((bird, angle)) else angle)
+}
+
+const prize_angles: List<Angle> = Angle.all.filter(angle => angle is not :duty | :fault)
+
+// The names that the story's opening offers.
+const offered_names: List<Text> = [
+  "nobody",
+  "everybody",
+  "all of you",
+  "the next guest",
+  "whoever is hungry",
+]
+
+// Shuffles each bird's answers about prizes. It starts again if two birds' answers fall on the same
+// question, and so leave an offered name fewer than three ways to win.
+pub fn Habits.shuffled(edit rng: random.Rng) -> Habits {
+  loop {
+    var habits = Habits {}
+    for bird in Bird.all {
+      var sources = copy prize_angles
+      rng.shuffle(edit sources)
+      for at, angle in prize_angles { habits.moved[(bird, angle)] = sources[at] }
+    }
+
+    if offered_names.all(name => habits.ways_to_hear(phrase.of(name)) >= 3) { return habits }
+  }
+}
+
+// How many questions about prizes some bird answers with the name.
+fn Habits.ways_to_hear(self, name: Phrase) -> Int {
+  prize_angles.count(angle => Bird.all.any(bird => @answer(bird, angle) == name))
+}
 
 test "every habit is a phrase that the player could take as a name" {
   bird = each(Bird.all)

@@ -73,7 +73,7 @@ fn perform(edit state: Game, move: Command) -> Text? {
     :work(chore) => narration.work(state.work(chore))
     :listen(bird) => {
       state.listen()
-      guide.overheard(bird)
+      guide.overheard(bird, state.deal.habits)
     }
     :see_table => guide.table_of(state)
     :see_hosts => guide.hosts_of(state)

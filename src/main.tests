@@ -6,6 +6,7 @@ import ./english
 import ./hosts { Bird }
 import ./referee { Move, Referee }
 import ./sentence { Angle }
+import ./words
 
 // Plays the lines, and returns what was printed, with its wrapping undone.
 fn transcript(lines: [Str], seed: Int = 1, options: Str = "") -> Text {
@@ -217,6 +218,24 @@ test "the first hint leads only a bird that can be led, and wins" {
     expect not fooled.any(bird => line.contains(bird.label))
     _ = respond(edit state, line)
     expect state.feast.won(:yam) == 6
+  }
+}
+
+test "at a later feast, a bird answers as it was overheard to, however the first went"
+    with scenarios {
+  bird = each(Bird.eagle, Bird.hornbill, Bird.weaver, Bird.dove)
+  first: List<Str> =
+    each(["You", "leave"], ["A Friend", "Dove, is the fish for a friend?", "leave"])
+  questions = Angle.all[..6].map(angle => "{bird.label}, {sentence.fill(angle.asks, :yam)}?")
+  second = ["A Stranger", "listen to {bird.label}", questions.join("\n")].join("\n")
+  printed = season_transcript(first + [second[..]], seed: 5)
+  (_, some(heard)) = printed.cut_text("answering other guests.") else panic("he listened")
+  overheard = heard.split('"').list()
+  replies = heard.split_text("{bird.label}: \"").list()[1..]
+  for at, angle in Angle.all[..6] {
+    who = deal.in_season(5, 2).habits.answer(bird, angle) else panic("only Parrot has no habits")
+    expect words.split(overheard[2 * at + 1]) == who.words
+    expect words.has_run(words.split(replies[at].cut('.').0), who.words)
   }
 }
 

@@ -35,7 +35,8 @@ fn without_introduction(said: [Text]) -> [Text] {
   said
 }
 
-// The hosts who will say this name of a prize without being led.
+// The hosts who will say this name of a prize without being led. Shuffling a bird's answers
+// doesn't change that.
 pub fn speakers(name: Phrase) -> List<Bird> {
   Bird.all.filter(bird => {
     Angle.all.any(angle => angle is not :duty | :fault and bird.habit(angle) == name)

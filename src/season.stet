@@ -37,7 +37,7 @@ pub fn Season.is_over(self) -> Bool { @has_fallen or @outcomes.size >= feasts }
 // The number of the feast that comes next, counting from 1.
 pub fn Season.number(self) -> Int { @outcomes.size + 1 }
 
-pub fn Season.next_deal(self) -> Deal { deal.from_seed(i128(@seed) + @outcomes.size) }
+pub fn Season.next_deal(self) -> Deal { deal.in_season(@seed, @number()) }
 
 // Takes note of a feast that Tortoise has left.
 pub fn Season.record(edit self, ended: Game) {
