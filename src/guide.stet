@@ -82,6 +82,18 @@ pub fn help() -> Text {
     """
 }
 
+pub const season_help = """
+  A season is three feasts, and its score is their total. If you fly home, the next feast begins. A fall ends the season, and so does "quit" or "exit". The birds remember you:
+
+  Habits: At each later feast, a bird's answers about dishes and seats are shuffled among the questions, so listen again. Its answers about chores and blame stay.
+
+  Old names: Each feast needs a new name. You still answer to the old ones, and their chores and blame are yours, but any bird rephrases before it gives one a prize. You can only suggest your present name.
+
+  Leading: A bird that you have led into giving you a prize won't be led at any later feast. "hosts" lists those birds, and the names they know.
+
+  Grudges: A bird begins a feast with half the wariness that you left it with, rounded down, plus 1 for each mishap that you were blamed for at the last one. Feathers that were taken back stay gone.
+  """
+
 pub fn table_of(state: Game) -> Text {
   var rows = List<List<Text>>()
   for item in Item.all.filter(item => item.is_prize() and state.feast.left(item) > 0) {

@@ -66,7 +66,7 @@ fn ask_name(edit input: io.Reader, earlier: [Phrase]) -> Phrase? {
 }
 
 // Returns none if the player leaves.
-fn perform(edit state: Game, move: Command) -> Text? {
+fn perform(edit state: Game, move: Command, in_season: Bool) -> Text? {
   match move {
     :ask(asked) => narration.exchange(state.ask(asked))
     :share(dish, bird) => narration.gift(dish, bird, is_favorite: state.share(dish, bird))
@@ -77,7 +77,7 @@ fn perform(edit state: Game, move: Command) -> Text? {
     }
     :see_table => guide.table_of(state)
     :see_hosts => guide.hosts_of(state)
-    :help => guide.help()
+    :help => if in_season { "{guide.help()}\n\n{guide.season_help}" } else { guide.help() }
     :leave => none
   }
 }
@@ -93,7 +93,7 @@ spec fn changes_game(move: Command, state: Game) -> Bool {
   }
 }
 
-fn respond(edit state: Game, line: Str) -> Text? {
+fn respond(edit state: Game, line: Str, in_season: Bool = false) -> Text? {
   // A line that isn't understood costs nothing, and play goes on.
   claim if command.read(line, old state.name) fails _ {
     identical(state, old state) and result is not none
@@ -128,7 +128,7 @@ fn respond(edit state: Game, line: Str) -> Text? {
   claim feast.keeps_awards(old state.feast, state.feast)
   claim flock.reclaims_fairly(old state.flock, state.flock)
 
-  perform(edit state, command.read(line, state.name)) catch e {
+  perform(edit state, command.read(line, state.name), in_season) catch e {
     match e {
       command.Incomplete(reason) => narration.incomplete(reason)
       question.Unclear(reason) => narration.unclear(reason)
@@ -141,7 +141,13 @@ fn respond(edit state: Game, line: Str) -> Text? {
 data Visit { ended: Game, has_quit: Bool }
 
 // Plays one feast, from the welcome to the landing.
-fn attend(edit input: io.Reader, name: Phrase, dealt: Deal, memory: Memory) -> Visit {
+fn attend(
+  edit input: io.Reader,
+  name: Phrase,
+  dealt: Deal,
+  memory: Memory,
+  in_season: Bool,
+) -> Visit {
   proved require not memory.names.has(name)
   claim if succeeds { result.ended.name == name and result.ended.memory == memory }
 
@@ -152,7 +158,7 @@ fn attend(edit input: io.Reader, name: Phrase, dealt: Deal, memory: Memory) -> V
 
     // The end of the input counts as quitting.
     line = input.read_line().map(bytes => bytes.utf8_lossy()) else "quit"
-    response = respond(edit state, line) else {
+    response = respond(edit state, line, in_season) else {
       has_quit = command.is_quit(line)
       break
     }
@@ -169,7 +175,7 @@ fn play_feast(edit input: io.Reader, seed: Int) {
   claim attend.calls.size <= 1
 
   name = ask_name(edit input, earlier: []) else return
-  _ = attend(edit input, name, deal.from_seed(seed), Memory {})
+  _ = attend(edit input, name, deal.from_seed(seed), Memory {}, in_season: false)
   show("To try this feast under another name, play with --seed {seed}.")
 }
 
@@ -178,7 +184,7 @@ fn play_season(edit input: io.Reader, seed: Int) {
   while not played.is_over() {
     show("\nFEAST {played.number()} OF {season.feasts}")
     name = ask_name(edit input, played.memory.names) else break
-    visit = attend(edit input, name, played.next_deal(), played.memory)
+    visit = attend(edit input, name, played.next_deal(), played.memory, in_season: true)
     played.record(visit.ended)
     if visit.has_quit { break }
   }

@@ -239,6 +239,15 @@ test "at a later feast, a bird answers as it was overheard to, however the first
   }
 }
 
+test "help explains a season at each of its feasts, and only there" with scenarios {
+  printed = season_transcript(["Nobody", "help", "leave", "Everybody", "help"])
+  alone = transcript(["Nobody", "help"])
+  expect printed.count("Ask a host about one thing") == 2
+  for topic in ["A season is three feasts", "Habits:", "Old names:", "Leading:", "Grudges:"] {
+    expect printed.count(topic) == 2 and not alone.contains(topic)
+  }
+}
+
 // Plays the moves, has the referee check all that is printed, and returns the ending.
 fn refereed(name: Str, offer: Str, seed: Int, moves: [Move]) -> Text {
   printed = transcript([name, moves.map(move => move.line(offer)).join("\n")], seed)
