@@ -67,6 +67,10 @@ fn ask_name(edit input: io.Reader, earlier: [Phrase]) -> Phrase? {
 
 // Returns none if the player leaves.
 fn perform(edit state: Game, move: Command, in_season: Bool) -> Text? {
+  claim if changes_game(move, old state) {
+    succeeds and state.turns_left == old state.turns_left - Int(move is not :share(_, _))
+  }
+
   match move {
     :ask(asked) => narration.exchange(state.ask(asked))
     :share(dish, bird) => narration.gift(dish, bird, is_favorite: state.share(dish, bird))
@@ -180,6 +184,14 @@ fn play_feast(edit input: io.Reader, seed: Int) {
 }
 
 fn play_season(edit input: io.Reader, seed: Int) {
+  // What is recorded is the feast that has just been played, and the summary has each one once.
+  claim before Season.record(_, ended) {
+    last attend returned visit and identical(visit.ended, ended)
+  }
+
+  claim before narration.summary(told) { told.outcomes.size == attend.calls.size }
+  claim attend.calls.size <= 3
+
   var played = Season.new(seed)
   while not played.is_over() {
     show("\nFEAST {played.number()} OF {season.feasts}")

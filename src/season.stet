@@ -45,6 +45,7 @@ pub fn Season.record(edit self, ended: Game) {
   proved require ended.memory == @memory
 
   // He comes to the next feast with just the feathers that he left this one with.
+  claim @memory == ended.remembered()
   claim every bird: Bird {
     @memory.flock.of(bird).feathers == ended.flock.of(bird).feathers
   }
