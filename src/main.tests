@@ -251,9 +251,16 @@ test "help explains a season at each of its feasts, and only there" with scenari
 // Plays the moves, has the referee check all that is printed, and returns the ending.
 fn refereed(name: Str, offer: Str, seed: Int, moves: [Move]) -> Text {
   printed = transcript([name, moves.map(move => move.line(offer)).join("\n")], seed)
-  (played, some(ending)) = printed.cut_text("The feast is over") else panic("every feast ends")
-  prompts = played.split('[').list()[1..]
   var judge = Referee.new(name, deal.from_seed(seed))
+  _ = follow_feast(edit judge, moves, printed)
+  printed.cut_text("The feast is over").1 else panic("every feast ends")
+}
+
+// Returns the score.
+fn follow_feast(edit judge: Referee, moves: [Move], printed: Str) -> Int {
+  (played, some(ending)) = printed.cut_text("The feast is over") else panic("every feast ends")
+  judge.check_welcome(played.cut('[').0)
+  prompts = played.split('[').list()[1..]
   for at, prompt in prompts {
     (status, some(answer)) = prompt.cut(']') else panic("the status is in brackets")
     expect status == judge.status() and judge.turns > 0
@@ -262,7 +269,6 @@ fn refereed(name: Str, offer: Str, seed: Int, moves: [Move]) -> Text {
 
   expect judge.turns == 0 or prompts.size == moves.size + 1
   judge.follow_ending(ending)
-  ending
 }
 
 fn random_move(edit rng: random.Rng) -> Move {
@@ -310,5 +316,57 @@ test "the referee's games reach every ending" with scenarios {
   for seed in 0..60 { endings.add(random_game(seed)) }
   for sign in ["at your own door", "on the bedding", "on hoes", "never did", "takes back both"] {
     expect endings.contains(sign)
+  }
+}
+
+// Names that a careful bird may come out with, in place of another.
+const rephrased_players: List<(Text, Text)> = [
+  ("nobody at all", "nobody at all"),
+  ("no living creature", "no living creature"),
+  ("a certain bird", "a certain bird"),
+]
+
+// Plays a season by chance, has the referee check all that is printed, and returns that.
+fn random_season(seed: Int) -> Text {
+  var rng = random.new(seed)
+  guests = rng.sample(players + rephrased_players, 3)
+
+  // With fewer than twelve moves, each feast lasts until "leave".
+  plans = guests.map(_ => List.filled_by(rng.below(12), _ => random_move(edit rng)))
+  var typed = ""
+  for at, (name, offer) in guests {
+    typed.add("{name}\n{plans[at].map(move => "{move.line(offer)}\n").join("")}leave\n")
+  }
+
+  printed = season_transcript([typed], seed)
+  feasts = printed.split_text("FEAST").list()[1..]
+  var judge = Referee.new(guests[0].0, deal.from_seed(seed)), scores = List<Text>(), total = 0
+  for at, told in feasts {
+    if at > 0 {
+      judge = judge.next(guests[at].0, deal.in_season(seed, at + 1))
+    }
+
+    expect told.starts_with(" {at + 1} OF 3 What is your name?")
+    score = follow_feast(edit judge, plans[at], told)
+    scores.push("{phrase.of(guests[at].0).title()} {score}")
+    total += score
+    expect (at + 1 < feasts.size) == (at < 2 and judge.can_fly())
+  }
+
+  expect printed.contains("Your season: {scores.join(", ")}. In all, {total}.")
+  printed
+}
+
+test "all that a season prints agrees with the referee" (seed: u32) with scenarios {
+  set_time_limit(120s)
+  _ = random_season(seed)
+}
+
+test "the referee's seasons reach falls, fooled birds and old names" with scenarios {
+  set_time_limit(120s)
+  var later = ""
+  for seed in 0..40 { later.add(random_season(seed).cut_text("FEAST 2").1 else "") }
+  for sign in ["FEAST 3", "too few to fly", "But Dove never borrows", "at all", "Won't be led"] {
+    expect later.contains(sign)
   }
 }

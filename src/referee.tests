@@ -37,9 +37,34 @@ pub type Referee {
   wariness: List<Int> = List.filled(5, 0),
   feathers: List<Int> = List.filled(5, 2),
   winning_angles: List<Angle> = [],
+  last_phrase: Text = "everybody",
+  old_names: List<Text> = [],
+  fooled_before: List<Bird> = [],
+  fooled_now: List<Bird> = [],
 }
 
 pub fn Referee.new(name: Str, dealt: Deal) -> Referee { Referee { name, dealt } }
+
+// The books for the next feast of a season, once this one's ending has been followed.
+pub fn Referee.next(self, name: Str, dealt: Deal) -> Referee {
+  blames = @held[Int(Item.calabash)] + @held[Int(Item.honey)]
+  Referee {
+    name,
+    dealt,
+    wariness: @wariness.map(level => level / 2 + blames),
+    feathers: @feathers,
+    old_names: @old_names + [@name],
+    fooled_before: @fooled_before + @fooled_now,
+  }
+}
+
+pub fn Referee.check_welcome(self, printed: Str) {
+  names = @old_names.map(name => phrase.of(name).title()).join(", ")
+  birds = Bird.all.filter(bird => @fooled_before.has(bird)).map(bird => bird.label).join(", ")
+  expect printed.contains("Names they know: {names}.") == not names.is_empty()
+  expect printed.contains("Won't be led again: {birds}.") == not birds.is_empty()
+  for bird in @fooled_before { expect not printed.contains("suggest them: \"{bird.label}") }
+}
 
 pub fn Referee.status(self) -> Text {
   birds = Bird.all.map(bird => {
@@ -59,7 +84,7 @@ pub fn Referee.follow(edit self, move: Move, printed: Str) {
     :work => @follow_work(printed)
     :listen(bird) => {
       expect printed.contains(bird.label)
-      for who in Angle.all.filter_map(angle => bird.habit(angle)) {
+      for who in Angle.all.filter_map(angle => @dealt.habits.answer(bird, angle)) {
         expect words.has_run(words.split(printed), who.words)
       }
 
@@ -80,7 +105,15 @@ fn Referee.follow_question(
 ) {
   expect printed.starts_with("You ask {host.label}") == (@left[Int(item)] > 0)
   if @left[Int(item)] == 0 { return }
-  is_careful = item.is_prize() and (@wariness[Int(host)] >= 4 or @winning_angles.has(angle))
+  is_led = is_leading and host is :weaver | :dove | :parrot and not @fooled_before.has(host)
+  expect printed.contains("never borrows a guest's words") == (is_leading and not is_led)
+  habit = @dealt.habits.answer(host, angle)?.words.join(" ")
+  in_mind = if is_led { @name } else { habit else @last_phrase }
+  offhand = sentence.compose(angle, host.position, item, phrase.of(in_mind)).words().join(" ")
+  is_careful = item.is_prize()
+    and (@wariness[Int(host)] >= 4
+      or @winning_angles.has(angle)
+      or @old_names.any(name => is_said_of(name, item, offhand)))
   expect printed.contains("picking each word with care") == is_careful
 
   var topics: List<Item> = [item]
@@ -93,9 +126,16 @@ fn Referee.follow_question(
   var alarms = List.filled(5, 0)
   if is_leading { alarms[Int(host)] += 2 }
   for at, topic in topics {
-    is_his = @settle(topic, words.split(sentences[at]).join(" "), stories[at + 1])
+    said = words.split(sentences[at]).join(" ")
+    is_his = @settle(topic, said, stories[at + 1])
+    @last_phrase = person_in(said, topic)
+    if topic.is_prize() and not is_careful { expect said == offhand }
+    if topic.is_prize() and is_his { expect @last_phrase == @name }
     if topic.is_prize() and is_careful { expect not is_his }
-    if not topic.is_prize() and @wariness[Int(host)] >= 7 { expect is_his }
+    if not topic.is_prize() and @wariness[Int(host)] >= 7 {
+      expect is_his and @last_phrase == @name
+    }
+
     if not is_his or topic.kind == :chore { continue }
     for bird in Bird.all {
       alarms[Int(bird)] += if @dealt.favorites.get(bird) == topic { 3 } else { 1 }
@@ -104,6 +144,7 @@ fn Referee.follow_question(
     if topic.is_prize() {
       alarms[Int(host)] += 1
       @winning_angles.push(angle)
+      if is_led { @fooled_now.push(host) }
     }
   }
 
@@ -111,14 +152,32 @@ fn Referee.follow_question(
   @turns -= 1
 }
 
-// Returns whether the item goes to the name, as it does if the same could be said of Tortoise.
-fn Referee.settle(edit self, item: Item, said: Str, story: Str) -> Bool {
-  is_his = said == "{@name} must {item.label}"
-    or Angle.all.any(angle => Position.all.any(position => {
-      of_tortoise = sentence.compose(angle, position, item, phrase.of("tortoise")).words().join(" ")
-      of_tortoise.replace("tortoise", @name) == said
-    }))
+// Every sentence that gives the item to `who`.
+fn sentences_for(who: Str, item: Item) -> List<Text> {
+  ["{who} must {item.label}"] + Angle.all.flat_map(angle => Position.all.map(position => {
+    sentence.compose(angle, position, item, phrase.of(who)).words().join(" ")
+  }))
+}
 
+// A name stands in a sentence if the same could be said of Tortoise.
+fn is_said_of(name: Str, item: Item, said: Str) -> Bool {
+  sentences_for("tortoise", item).any(form => form.replace("tortoise", name) == said)
+}
+
+fn person_in(said: Str, item: Item) -> Text {
+  for who in ["tortoise", "tortoises"] {
+    for form in sentences_for(who, item) {
+      (before, some(after)) = form.cut_text(who) else panic("every form has a person")
+      if said.strip_prefix(before)?.strip_suffix(after) is some(person) { return person }
+    }
+  }
+
+  panic("a host only uses those forms")
+}
+
+// Returns whether the item goes to one of his names.
+fn Referee.settle(edit self, item: Item, said: Str, story: Str) -> Bool {
+  is_his = (@old_names + [@name]).any(name => is_said_of(name, item, said))
   means_no_one = said.contains("nobody") or said.contains("no living creature")
   expect story.contains("No guest is") == means_no_one
   expect story.contains("That's me!") == (is_his and item.is_prize())
@@ -201,7 +260,8 @@ fn Referee.check_table(self, printed: Str) {
   }
 }
 
-pub fn Referee.follow_ending(edit self, printed: Str) {
+// Returns the score.
+pub fn Referee.follow_ending(edit self, printed: Str) -> Int {
   shirked = @chores()
   for item in Item.all {
     expect printed.contains("never did {item.label}") == shirked.has(item)
@@ -220,4 +280,7 @@ pub fn Referee.follow_ending(edit self, printed: Str) {
 
   expect printed.contains("You have {@feathers.sum()} feather")
   expect printed.contains("land {landing}") and printed.contains(" scores {score}.")
+  score
 }
+
+pub fn Referee.can_fly(self) -> Bool { @feathers.sum() >= 7 }
