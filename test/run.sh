@@ -34,3 +34,18 @@ expect_text 'Nobody scores 4.'
 name="the $(yes 'very' | head -n 10000 | tr '\n' ' ') hungry guest"
 printf '%s\n' "$name" "Dove, is the fish for $name?" | "$PROGRAM" --seed 1 > out
 expect_text 'You take the smoked fish: 4 portions.'
+
+# A season of three such names. Dove is led to a prize, then Weaver, and then neither.
+# The second feast scores 3, since the birds take a portion when Dove answers.
+for noun in guest friend stranger; do
+  long="the $(yes 'very' | head -n 10000 | tr '\n' ' ') hungry $noun"
+  printf '%s\n' "$long" "Dove, is the fish for $long?" "Weaver, is the fish for $long?" 'leave'
+done | "$PROGRAM" --season --seed 1 > out
+expect_text "Won't be led again: Weaver, Dove."
+tail -n 3 out | tr '\n' ' ' > summary && mv summary out
+expect_text 'Hungry Stranger 0. In all, 7.'
+
+# A season without a seed says how to play it again.
+printf '%s\n' 'Nobody' 'leave' 'Everybody' 'listen to Dove' > lines
+"$PROGRAM" --season < lines > out
+"$PROGRAM" $(sed -n 's/^To try this season again, play with \(.*\)\.$/\1/p' out) < lines | cmp - out
