@@ -67,6 +67,7 @@ The game's `help` gives the thresholds, the points and what each command costs.
   In a question, the words of an earlier name are ordinary words.
 - Once a bird has repeated your suggestion and so given you a prize, it treats suggestions as Eagle
   does at all later feasts. Eagle and Hornbill were never led, so `hosts` doesn't list them.
-- The welcome's hint advises leading Dove, or else Weaver, or else Parrot, or no bird if none can be.
+- The welcome's hint advises leading Dove, or else Weaver, or else Parrot: the first that can be
+  led to say the name where it stands. If none can, it says so.
 - A bird begins a later feast with half the wariness that it had after you left, rounded down, plus
   1 for each mishap that you were blamed for at that feast. Arriving costs no feather.

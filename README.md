@@ -7,6 +7,7 @@ you by accident. You have twelve turns, and you need their borrowed feathers to 
     stet build
     tmp/main            # a new feast
     tmp/main --seed 1   # the same feast each time
+    tmp/main --season   # three feasts, with birds who remember
 
 With `--seed 1`, type `Nobody`, and then `Hornbill, who deserves the yam?`
 
@@ -24,7 +25,21 @@ Each bird has its own habits of speech, so whom you ask matters as much as how. 
 understood by their key words, and the game tells you how it took each one. A name of your own
 works too, if you can lead a bird into repeating it.
 
+The game has no word list, so it judges a name by its small words alone. A sentence such as You Win
+passes for a phrase, and a phrase that opens with a noun or an adjective, such as Hungry Guests, is
+refused as a plain name would be.
+
+## A season
+`--season` plays three feasts for one total, and `--seed N` repeats it. If you fly home, the next
+feast begins. A fall, `quit`, `exit` or the end of the input ends the season. At each later feast:
+- Each bird's answers about prizes are shuffled among the questions, so `listen` again.
+- You need a new name. The old ones still collect chores and blame, but never a prize.
+- A bird that you led into giving you a prize won't be led again.
+- The birds keep half their wariness, plus 1 for each mishap that you were blamed for at the last
+  feast, and any feathers that they took back.
+
 ## What's proved
+These hold at every feast, alone or in a season. There, "your name" takes in your earlier names.
 - A question wins you what's left of a thing exactly when the reply gives that thing to your name,
   word for word, as the whole phrase that says who, and with none of the hosts' plural verbs (get,
   stand, have, deserve). That holds alike for dishes, seats, chores and blame.
@@ -34,7 +49,7 @@ works too, if you can lead a bird into repeating it.
 - Once the feast is laid, no portion appears or vanishes, none is awarded twice, and none that you
   have shared is yours again.
 - A bird who is already wary gives you no dish or seat, and no way of asking wins two.
-- You start with two feathers from each bird. No move adds one, and a bird takes one back only if a
+- You start a first feast with two feathers from each bird. No move adds one, and a bird takes one back only if a
   question or your leaving leaves it suspicious. A question costs at most one for each bird, and
   leaving costs none if you owe no chore.
 - You can share exactly the food that you hold, and do exactly the chores that you owe. Either uses
@@ -43,6 +58,13 @@ works too, if you can lead a bird into repeating it.
   takes no turn, and a question, a chore or listening takes one.
 - The line that tells what came of a sentence says "That's me!" just when you won a prize, "Every
   head turns to you" just when you got a burden, and "Nothing changes hands" just when nothing did.
+
+And of a season:
+- No feast is played under an earlier name. An earlier name never wins you a dish or a seat, and a
+  chore or blame that is said of one is yours.
+- You come to a feast with just the feathers that you left the last one with. Each bird has half the
+  wariness that it had then, rounded down, plus 1 for each mishap that you were blamed for there.
+- There are at most three feasts. Each is listed once, and adds its own score to the total.
 
 The proofs begin with whatever a line was understood to mean, and end before the story is put
 together and printed. They don't rule out a crash. That no turn is taken after the last one is
@@ -59,4 +81,6 @@ checked as the game runs.
   your name doesn't win.
 - How much each move alarms or calms the birds, the rest of the story, the table, the endings and
   the score. A plain referee (src/referee.tests) follows random games from what they print.
+- In a season: the shuffled answers, which birds can still be led, the hint, what ends it, and the
+  lines that are printed. The referee follows random seasons too, and src/transcripts has whole ones.
 - That careful play gets seven sample names home well fed, and that greed breaks the shell.

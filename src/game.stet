@@ -34,8 +34,7 @@ pub type Game {
   pub readonly flock: Flock,
   // The angles that have won a prize. Every bird heard, and none falls for one twice.
   pub readonly spent_angles: List<Angle> = [],
-  // The birds who have been led into giving a prize. They only learn from it once the feast is
-  // over.
+  // The birds who have been led into giving a prize here. They can be led until the feast is over.
   fooled: List<Bird> = [],
   pub readonly turns_left: Size = turns,
   // The host who answers a question that names none.
@@ -54,6 +53,7 @@ pub type Game {
   // Only a host's reply awards anything.
   claim every method except [ask] { feast.awards_nothing((old self).feast, @feast) }
 
+  // Only a question fools a bird.
   claim every method except [ask] { @fooled == old @fooled }
 
   // He never has more of a bird's feathers than he came with.
