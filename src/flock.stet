@@ -1,5 +1,4 @@
 // How each bird feels about Tortoise, and how many of its feathers he still wears.
-import arrays
 import ./hosts { Bird }
 
 pub const wary_at = 4
@@ -52,12 +51,9 @@ pub fn Flock.with_grudges(self, mishaps: Size) -> Flock {
   claim every bird: Bird { result.of(bird).wariness == @of(bird).wariness / 2 + mishaps }
   claim every bird: Bird { result.of(bird).feathers == @of(bird).feathers }
 
-  Flock {
-    attitudes: arrays.map(@attitudes, was => Attitude {
-      ..was,
-      wariness: was.wariness / 2 + mishaps,
-    }),
-  }
+  var attitudes = @attitudes
+  for edit attitude in attitudes { attitude.wariness = attitude.wariness / 2 + mishaps }
+  Flock { attitudes }
 }
 
 // How many feathers Tortoise still has.

@@ -45,10 +45,17 @@ pub fn Season.record(edit self, ended: Game) {
   proved require ended.memory == @memory
 
   // He comes to the next feast with just the feathers that he left this one with.
-  claim @memory == ended.remembered()
   claim every bird: Bird {
     @memory.flock.of(bird).feathers == ended.flock.of(bird).feathers
   }
+
+  // The birds bear their grudges, and remember who was led.
+  claim every bird: Bird {
+    @memory.flock.of(bird).wariness
+      == ended.flock.of(bird).wariness / 2 + ended.feast.won(:calabash) + ended.feast.won(:honey)
+  }
+
+  claim @memory.fooled == ended.remembered().fooled
 
   // The feast is listed once, after the earlier ones, and adds its own score to the total.
   claim @outcomes.size == old @outcomes.size + 1
