@@ -1,8 +1,9 @@
 # Notes
 
 ## Open questions about the spec
-- If I lead one bird into saying my name, and Parrot then repeats it and gives me a prize, has
-  leading won it? Here it hasn't: a bird stops being led only if its own answer to a suggestion won.
+- Should wine get a prize out of a wary bird, or for an earlier name? A tipsy bird is to answer
+  without picking its words, but rules 4 and 7 forbid those prizes. Here the rules win: a tipsy bird
+  rephrases just those answers. It's still "merry with wine", and the answer still sobers it.
 
 ## Rules that must always hold
 1. I win something only when a host says my name word for word, where a name could stand.
@@ -17,6 +18,8 @@
 8. Every rule of a single feast holds at each feast of a season. No feather comes back, and the
    total counts each feast once.
 9. No rule of a season touches a game without `--season`.
+10. A bird is tipsy only from wine that I shared with it, and for one answer only.
+11. Apart from `help`, no rule of wine touches a game in which I share none.
 
 ## Other rules
 The game's `help` gives the thresholds, the points and what each command costs.
@@ -36,8 +39,8 @@ The game's `help` gives the thresholds, the points and what each command costs.
 - A burden is always worded so that a name can stand in it: "All of you must fetch the water".
 - A win alarms every bird by 1, the speaker by 1 more, and the bird who loves the dish by 2 more.
   Blame alarms every bird by 1. A leading question alarms the bird who is asked by 2.
-- After a way of asking has won, every bird rephrases its answer to it. Birds never rephrase to
-  spare you a burden, and a suspicious one names you for it on purpose.
+- After a way of asking has won, every sober bird rephrases its answer to it, and `table` lists it
+  once. Birds never rephrase to spare you a burden, and a suspicious one names you for it on purpose.
 - Eagle and Hornbill can't be led. The others answer from their own side: "us" returns as "you".
 - Parrot repeats what was last said to you, and not what you overhear by listening.
 - A question leads whenever it has words that would come back as the name, so "May I have the yam?"
@@ -46,6 +49,11 @@ The game's `help` gives the thresholds, the points and what each command costs.
 - A question that names no host goes to the last one asked, and at first to Eagle.
 - "Give me…" is a request and not a gift, and "Listen…" is a question if it names a thing.
 - A shared portion is a gift from what you won. It scores nothing, and never returns to the table.
+- Shared wine calms like any gift, and makes the bird tipsy, which is said each time. Its next
+  answer is "merry with wine", and can win by a way of asking that has already won. That win alarms
+  and scores like any other. Wine changes no habit, no leading, and nothing said of chores or blame.
+- Any answer sobers the bird who gives it, and nothing else does, not even a refused question or
+  being overheard. More wine lasts no longer. Every bird begins each feast sober.
 - Each chore left undone alarms every bird by 2 as you leave. A feather is never lent again.
 - With too few feathers you fall and keep half your points, or none if Parrot is suspicious.
 - The end of the input counts as leaving.
@@ -66,7 +74,8 @@ The game's `help` gives the thresholds, the points and what each command costs.
 - Only your present name can be suggested, and it's the one that a suspicious bird names on purpose.
   In a question, the words of an earlier name are ordinary words.
 - Once a bird has repeated your suggestion and so given you a prize, it treats suggestions as Eagle
-  does at all later feasts. Eagle and Hornbill were never led, so `hosts` doesn't list them.
+  does at all later feasts. Only its own answer counts, and not Parrot's repeating it afterward.
+  Eagle and Hornbill were never led, so `hosts` doesn't list them.
 - The welcome's hint advises leading Dove, or else Weaver, or else Parrot: the first that can be
   led to say the name where it stands. If none can, it says so.
 - A bird begins a later feast with half the wariness that it had after you left, rounded down, plus
