@@ -36,6 +36,8 @@ pub type Game {
   pub readonly spent_angles: List<Angle> = [],
   // The birds who have been led into giving a prize here. They can be led until the feast is over.
   fooled: List<Bird> = [],
+  // The birds who have been given wine, and haven't answered since.
+  pub readonly tipsy: Set<Bird> = Set(),
   pub readonly turns_left: Size = turns,
   // The host who answers a question that names none.
   addressed: Bird = :eagle,
@@ -76,6 +78,7 @@ pub data Exchange {
   asked: Question,
   is_led: Bool,  // whether the bird took up a suggestion
   is_careful: Bool,
+  is_tipsy: Bool,
   reply: Reply,
   readings: List<Reading>,
   reclaimed: List<Bird>,  // the birds who took back a feather
@@ -233,10 +236,11 @@ pub fn Game.ask(edit self, asked: Question) -> Exchange {
     if is_led { @fooled.push(bird) }
   }
 
+  is_tipsy = @tipsy.swap_remove(bird)
   @addressed = bird
   @last_phrase = (reply.afterthought else reply.answer).who
   @turns_left -= 1
-  Exchange { bird, asked, is_led, is_careful, reply, readings, reclaimed }
+  Exchange { bird, asked, is_led, is_careful, is_tipsy, reply, readings, reclaimed }
 }
 
 fn Game.is_on_guard(self, bird: Bird, asked: Question) -> Bool {
@@ -318,6 +322,7 @@ pub fn Game.share(edit self, dish: Item, bird: Bird) -> Bool {
   is_favorite = @deal.favorites.get(bird) == dish
   @feast.spend(dish)
   @flock.calm(bird, if is_favorite { calm_from_favorite } else { calm_from_gift })
+  if dish == :wine { @tipsy.add(bird) }
   is_favorite
 }
 

@@ -268,3 +268,43 @@ test "no other question fools a bird" {
   expect state.feast.won(won) > 0
   expect state.followed_by("you").memory.fooled.is_empty()
 }
+
+// Tortoise holds all the wine and the fish, and no bird has been alarmed.
+fn with_wine(name: Str, earlier: [Str] = []) -> Game {
+  var state = named(name, earlier)
+  for dish in [Item.wine, :fish] { _ = state.feast.award_tortoise(dish) }
+  state
+}
+
+test "only wine makes a bird tipsy, and only the bird who is given it" {
+  var dry = named("nobody"), state = with_wine("nobody")
+  expect dry.share(:wine, :dove) fails Refusal.not_yours(:wine)
+  _ = state.share(:fish, :eagle)
+  _ = state.share(:wine, :dove)
+  expect dry.tipsy.is_empty() and state.tipsy.keys() == [:dove]
+}
+
+test "any one answer sobers a bird, however much it has drunk" {
+  var state = with_wine("nobody")
+  for _ in 0..each(1, 3) { _ = state.share(:wine, :hornbill) }
+  (item, angle) = each(
+    (Item.yam, Angle.merit),
+    (Item.yam, Angle.owner),
+    (Item.pots, Angle.duty),
+    (Item.honey, Angle.fault),
+  )
+  expect state.ask(Question { bird: :hornbill, item, angle }).is_tipsy
+  expect not state.ask(Question { bird: :hornbill, item: :soup, angle: :owner }).is_tipsy
+}
+
+test "a bird stays tipsy through all else, until the feast is over" {
+  var state = with_wine("nobody")
+  _ = state.share(:wine, :dove)
+  _ = state.hear("Hornbill, who deserves the goat?")
+  expect state.hear("Dove, who gets the goat?") fails Refusal.already_settled(:goat)
+  state.listen()
+  _ = state.work(none)
+  _ = state.share(:fish, :dove)
+  expect state.tipsy.keys() == [:dove]
+  expect state.followed_by("you").tipsy.is_empty()
+}

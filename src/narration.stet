@@ -14,8 +14,7 @@ pub fn exchange(heard: Exchange) -> Text {
   host = heard.bird.label
   asks = sentence.fill(heard.asked.angle.asks, heard.asked.item)
   var lines: List<Text> = ["You ask {host} {asks}{nudge(heard)}."]
-  manner = if heard.is_careful { ", picking each word with care" } else { "" }
-  lines.push("{host}{manner}: \"{heard.reply.text()}\"")
+  lines.push("{host}{manner(heard.is_tipsy, heard.is_careful)}: \"{heard.reply.text()}\"")
   for each in heard.readings {
     lines.push("  As meant: {as_meant(each)}")
     lines.push("  As named: {as_named(each)}")
@@ -23,6 +22,12 @@ pub fn exchange(heard: Exchange) -> Text {
   }
 
   (lines + feathers_taken(heard.reclaimed)).join("\n")
+}
+
+table manner(is_tipsy: Bool, is_careful: Bool) -> Str {
+  true  | _     => ", merry with wine"
+  false | true  => ", picking each word with care"
+  false | false => ""
 }
 
 fn feathers_taken(reclaimed: [Bird]) -> List<Text> {
@@ -97,7 +102,8 @@ fn won(item: Item, portions: Int) -> Text {
 
 pub fn gift(dish: Item, bird: Bird, is_favorite: Bool) -> Text {
   thanks = if is_favorite { "who forgives a great deal for it" } else { "who softens a little" }
-  "You pass a portion of {dish.label} to {bird.label}, {thanks}."
+  effect = if dish == :wine { "\nThe wine goes to {bird.label}'s head." } else { "" }
+  "You pass a portion of {dish.label} to {bird.label}, {thanks}.{effect}"
 }
 
 pub fn work(chore: Item) -> Text {

@@ -16,6 +16,7 @@ fn told(name: Str, item: Item, who: Str) -> List<Text> {
     asked,
     is_led: false,
     is_careful: false,
+    is_tipsy: false,
     reply,
     readings,
     reclaimed: [],

@@ -41,6 +41,7 @@ pub type Referee {
   old_names: List<Text> = [],
   fooled_before: List<Bird> = [],
   fooled_now: List<Bird> = [],
+  has_drunk: List<Bool> = List.filled(5, false),
 }
 
 pub fn Referee.new(name: Str, dealt: Deal) -> Referee { Referee { name, dealt } }
@@ -110,11 +111,13 @@ fn Referee.follow_question(
   habit = @dealt.habits.answer(host, angle)?.words.join(" ")
   in_mind = if is_led { @name } else { habit else @last_phrase }
   offhand = sentence.compose(angle, host.position, item, phrase.of(in_mind)).words().join(" ")
+  is_tipsy = replace(edit @has_drunk[Int(host)], false)
+  expect printed.contains("{host.label}, merry with wine: \"") == is_tipsy
   is_careful = item.is_prize()
     and (@wariness[Int(host)] >= 4
       or @winning_angles.has(angle)
       or @old_names.any(name => is_said_of(name, item, offhand)))
-  expect printed.contains("picking each word with care") == is_careful
+  expect printed.contains("picking each word with care") == (is_careful and not is_tipsy)
 
   var topics: List<Item> = [item]
   if @open_burden(item) is some(burden) { topics.push(burden) }
@@ -224,6 +227,9 @@ fn Referee.calm(edit self, bird: Bird, amount: Int) {
 fn Referee.follow_gift(edit self, item: Item, bird: Bird, printed: Str) {
   can_give = item.kind == :dish and @held[Int(item)] > 0
   expect printed.starts_with("You pass a portion of {item.label} to {bird.label}") == can_give
+  is_drink = can_give and item == :wine
+  expect printed.ends_with(". The wine goes to {bird.label}'s head.") == is_drink
+  if is_drink { @has_drunk[Int(bird)] = true }
   if not can_give { return }
   is_favorite = @dealt.favorites.get(bird) == item
   expect printed.contains("forgives a great deal") == is_favorite

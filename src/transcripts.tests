@@ -116,3 +116,58 @@ test "a whole season, with a new name at each feast" with scenarios {
     "Everybody",
   ])
 }
+
+const more_wine: [u8] = embed "transcripts/more_wine.txt"
+
+test "two portions of wine last for one answer" with scenarios {
+  expect_printed(more_wine, "--seed 1", [
+    "Nobody",
+    "Hornbill, who deserves the wine?",
+    "share wine with Hornbill",
+    "share wine with Hornbill",
+    "Hornbill, who is the fish for?",
+    "Hornbill, who deserves the fish?",
+    "leave",
+  ])
+}
+
+const wine_and_chore: [u8] = embed "transcripts/wine_and_chore.txt"
+
+test "a refused gift makes no bird tipsy, and an answer about a chore sobers one" with scenarios {
+  expect_printed(wine_and_chore, "--seed 1", [
+    "Nobody",
+    "share wine with Hornbill",
+    "Hornbill, who deserves the wine?",
+    "share wine with Eagle",
+    "share wine with Hornbill",
+    "Hornbill, who will sweep the floor?",
+    "Hornbill, who deserves the fish?",
+    "leave",
+  ])
+}
+
+const fish_shared: [u8] = embed "transcripts/fish_shared.txt"
+
+test "no other dish makes a bird tipsy" with scenarios {
+  expect_printed(fish_shared, "--seed 1", [
+    "Nobody",
+    "Hornbill, who deserves the fish?",
+    "share fish with Hornbill",
+    "Hornbill, who deserves the wine?",
+    "leave",
+  ])
+}
+
+const sober_again: [u8] = embed "transcripts/sober_again.txt"
+
+test "a bird begins the next feast sober" with scenarios {
+  expect_printed(sober_again, "--season --seed 1", [
+    "Nobody",
+    "Hornbill, who deserves the wine?",
+    "share wine with Parrot",
+    "leave",
+    "The Next Guest",
+    "Parrot, who is the yam for?",
+    "quit",
+  ])
+}

@@ -1,0 +1,105 @@
+MY NAME IS EVERYBODY
+
+The birds are giving a feast in the sky, and each has lent you two feathers so
+that you can come. You are Tortoise, and you are very hungry.
+
+"It's the custom," you tell them on the way up, "to take a new name for a
+great feast." They have never heard of it, but you are widely traveled.
+
+Choose a name that a host might say by accident: Nobody, Everybody, All of
+You, The Next Guest, Whoever Is Hungry, or a phrase of your own.
+
+FEAST 1 OF 3
+
+What is your name?
+
+"Welcome, everybody!" cries Eagle. No one gives a thought to the name Nobody.
+
+Your hosts:
+  Eagle     makes speeches to the whole company       loves the palm wine
+  Hornbill  begrudges everything                      loves the smoked fish
+  Weaver    keeps an orderly line                     loves the goat meat
+  Dove      can't bear to see a guest go without      loves the pepper soup
+  Parrot    repeats whichever phrase was spoken last  loves the pounded yam
+
+Still to be had:
+  the pounded yam   6 portions  comes with a chore: fetch the water
+  the pepper soup   5 portions  comes with blame for the cracked calabash
+  the goat meat     5 portions  comes with blame for the missing honey
+  the smoked fish   4 portions
+  the palm wine     4 portions
+  the carved stool  a seat      comes with a chore: wash the pots
+  the shady mat     a seat      comes with a chore: sweep the floor
+
+On the way up you heard those very words from Hornbill and Weaver. Now find
+the questions that bring them out. Ask who a thing is for, who may have it,
+who is next for it, who deserves it, whether it's taken, or whether any is
+left: "Dove, who is the yam for?" Type "help" for the rest.
+
+[12 turns, 10 feathers | Eagle 0, Hornbill 0, Weaver 0, Dove 0, Parrot 0]
+You ask Hornbill who deserves the palm wine.
+Hornbill: "Nobody deserves the palm wine."
+  As meant: No guest is to drink the palm wine.
+  As named: TORTOISE deserves the palm wine.
+  > "That's me!" You take the palm wine: 4 portions.
+
+[11 turns, 10 feathers | Eagle 3, Hornbill 2, Weaver 1, Dove 1, Parrot 1]
+You pass a portion of the palm wine to Parrot, who softens a little.
+The wine goes to Parrot's head.
+
+[11 turns, 10 feathers | Eagle 3, Hornbill 2, Weaver 1, Dove 1, Parrot 0]
+
+The feast is over, and the way home is straight down.
+
+You have 10 feathers. You wobble down through the dusk, and land at your own
+door with all that you kept.
+
+Nobody scores 3. A snack, by a trickster's standards.
+
+FEAST 2 OF 3
+
+What is your name?
+
+"Welcome, everybody!" cries Eagle. No one gives a thought to the name The Next
+Guest.
+
+Your hosts:
+  Eagle     makes speeches to the whole company       loves the palm wine
+  Hornbill  begrudges everything                      loves the goat meat
+  Weaver    keeps an orderly line                     loves the pepper soup
+  Dove      can't bear to see a guest go without      loves the pounded yam
+  Parrot    repeats whichever phrase was spoken last  loves the smoked fish
+Names they know: Nobody.
+
+Still to be had:
+  the pounded yam   6 portions
+  the pepper soup   5 portions  comes with a chore: wash the pots
+  the goat meat     5 portions  comes with blame for the cracked calabash
+  the smoked fish   4 portions  comes with a chore: sweep the floor
+  the palm wine     4 portions
+  the carved stool  a seat      comes with a chore: fetch the water
+  the shady mat     a seat      comes with blame for the missing honey
+
+On the way up you heard those very words from Weaver. Now find the questions
+that bring them out. Ask who a thing is for, who may have it, who is next for
+it, who deserves it, whether it's taken, or whether any is left: "Dove, who is
+the yam for?" Type "help" for the rest.
+
+[12 turns, 10 feathers | Eagle 1, Hornbill 1, Weaver 0, Dove 0, Parrot 0]
+You ask Parrot who the pounded yam is for.
+Parrot: "Everybody gets the pounded yam."
+  As meant: Every guest is to eat the pounded yam.
+  As named: The same. Your name isn't in it.
+  > The birds are quicker than you, and a portion of the pounded yam is gone.
+
+[11 turns, 10 feathers | Eagle 1, Hornbill 1, Weaver 0, Dove 0, Parrot 0]
+
+The feast is over, and the way home is straight down.
+
+You have 10 feathers. You wobble down through the dusk, and land at your own
+door with all that you kept.
+
+The Next Guest scores 0. A model guest, and a hungry one.
+
+Your season: Nobody 3, The Next Guest 0. In all, 3.
+To try this season again, play with --season --seed 1.
