@@ -32,7 +32,7 @@ pub type Game {
   pub readonly memory: Memory,
   pub readonly feast: Feast = Feast.new(),
   pub readonly flock: Flock,
-  // The angles that have won a prize. Every bird heard, and none falls for one twice.
+  // The angles that have won a prize. Every bird heard, and no sober one falls for it again.
   pub readonly spent_angles: List<Angle> = [],
   // The birds who have been led into giving a prize here. They can be led until the feast is over.
   fooled: List<Bird> = [],
@@ -189,11 +189,12 @@ pub fn Game.ask(edit self, asked: Question) -> Exchange {
     }
   }
 
-  // A way of asking that wins a prize is remembered, and never wins another.
+  // A way of asking that wins a prize is remembered, and never wins another from a sober bird.
   claim if succeeds
       and asked.item.is_prize()
       and reading.gives(result.reply, asked.item, @names()) {
-    not (old self).spent_angles.has(asked.angle) and @spent_angles.has(asked.angle)
+    @spent_angles.has(asked.angle)
+      and (not (old self).spent_angles.has(asked.angle) or (old self).tipsy.has(result.bird))
   }
 
   // A bird that was fooled at an earlier feast isn't led, and one that is led to a prize is fooled.
@@ -232,7 +233,7 @@ pub fn Game.ask(edit self, asked: Question) -> Exchange {
 
   is_led = @suggestion_taken(bird, asked) is not none
   if asked.item.is_prize() and readings[0].fit == :stands {
-    @spent_angles.push(asked.angle)
+    @spent_angles.push_unique(asked.angle)
     if is_led { @fooled.push(bird) }
   }
 
@@ -243,9 +244,10 @@ pub fn Game.ask(edit self, asked: Question) -> Exchange {
   Exchange { bird, asked, is_led, is_careful, is_tipsy, reply, readings, reclaimed }
 }
 
+// Wine makes a bird forget which questions have won, but not its wariness or his earlier names.
 fn Game.is_on_guard(self, bird: Bird, asked: Question) -> Bool {
   @flock.of(bird).mood() != :trusting
-    or @spent_angles.has(asked.angle)
+    or (@spent_angles.has(asked.angle) and not @tipsy.has(bird))
     or @memory.names.any(known => @offhand_answer(bird, asked).fit(known) == :stands)
 }
 

@@ -308,3 +308,43 @@ test "a bird stays tipsy through all else, until the feast is over" {
   expect state.tipsy.keys() == [:dove]
   expect state.followed_by("you").tipsy.is_empty()
 }
+
+test "a question that has won wins again from a tipsy bird, and stays dead with a sober one" {
+  var state = with_wine("nobody")
+  _ = state.hear("Weaver, is the stool taken?")
+  _ = state.share(:wine, :weaver)
+  expect state.hear("Parrot, is the mat taken?") == "Nobody at all has been promised the shady mat."
+  expect state.hear("Weaver, is the mat taken?") == "Nobody has been promised the shady mat."
+  expect state.hear("Weaver, is the yam taken?").starts_with("Nobody at all")
+  expect state.feast.won(:mat) == 1 and state.feast.won(:yam) == 0
+  expect state.spent_angles == [:promise] and state.wariness() == [2, 2, 2, 2, 2]
+}
+
+test "a question that first wins from a tipsy bird is dead afterward" {
+  var state = with_wine("nobody")
+  _ = state.share(:wine, :hornbill)
+  expect state.hear("Hornbill, who deserves the mat?").starts_with("Nobody deserves")
+  expect state.hear("Hornbill, who deserves the yam?").starts_with("Nobody at all")
+}
+
+test "wine gets no prize from a wary bird or for an earlier name, but the chore still lands" {
+  (name, earlier, alarm, answer) = each(
+    ("nobody", "you", flock.wary_at, "Nobody at all deserves the goat meat."),
+    ("nobody", "you", flock.suspicious_at, "No living creature deserves the goat meat."),
+    ("you", "nobody", 0, "Nobody at all deserves the goat meat."),
+  )
+  var state = with_wine(name, earlier: [earlier])
+  _ = state.share(:wine, :hornbill)
+  _ = state.flock.alarm(:hornbill, alarm)
+  expect state.hear("Hornbill, who deserves the goat?").starts_with(answer)
+  expect state.feast.won(:goat) == 0 and state.feast.won(:pots) == 1 and state.tipsy.is_empty()
+}
+
+test "a tipsy bird that is led to a prize is fooled like any other" {
+  var state = with_wine("a stranger")
+  state.spent_angles.push(:owner)
+  for bird in [Bird.eagle, :dove] { _ = state.share(:wine, bird) }
+  expect state.hear("Eagle, is the yam for a stranger?") == "The pounded yam is for all of you."
+  expect state.hear("Dove, is the yam for a stranger?") == "The pounded yam is for a stranger."
+  expect state.followed_by("you").memory.fooled == [:dove]
+}

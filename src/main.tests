@@ -326,13 +326,31 @@ const rephrased_players: List<(Text, Text)> = [
   ("a certain bird", "a certain bird"),
 ]
 
+// With fewer than twelve moves, a feast lasts until "leave".
+fn random_plan(edit rng: random.Rng) -> List<Move> {
+  List.filled_by(rng.below(12), _ => random_move(edit rng))
+}
+
+// Chance seldom wins the wine. This plan asks for it first, and then keeps pouring it and asking
+// the same way.
+fn merry_plan(edit rng: random.Rng) -> List<Move> {
+  angle = Angle.all[rng.below(6)]
+  var moves: List<Move> = [:ask(Bird.all[2 + rng.below(3)], :wine, angle, is_leading: true)]
+  for _ in 0..5 {
+    bird = Bird.all[rng.below(5)]
+    if rng.below(4) > 0 { moves.push(:share(:wine, bird)) }
+    if rng.below(2) == 0 { moves.push(random_move(edit rng)) }
+    moves.push(:ask(bird, feast.Item.all[rng.below(7)], angle, is_leading: rng.below(2) == 0))
+  }
+
+  moves + [Move.look]
+}
+
 // Plays a season by chance, has the referee check all that is printed, and returns that.
-fn random_season(seed: Int) -> Text {
+fn random_season(seed: Int, is_merry: Bool = false) -> Text {
   var rng = random.new(seed)
   guests = rng.sample(players + rephrased_players, 3)
-
-  // With fewer than twelve moves, each feast lasts until "leave".
-  plans = guests.map(_ => List.filled_by(rng.below(12), _ => random_move(edit rng)))
+  plans = guests.map(_ => if is_merry { merry_plan(edit rng) } else { random_plan(edit rng) })
   var typed = ""
   for at, (name, offer) in guests {
     typed.add("{name}\n{plans[at].map(move => "{move.line(offer)}\n").join("")}leave\n")
@@ -368,5 +386,20 @@ test "the referee's seasons reach falls, fooled birds and old names" with scenar
   for seed in 0..40 { later.add(random_season(seed).cut_text("FEAST 2").1 else "") }
   for sign in ["FEAST 3", "too few to fly", "But Dove never borrows", "at all", "Won't be led"] {
     expect later.contains(sign)
+  }
+}
+
+test "all that a season of pouring wine prints agrees with the referee" (seed: u32) with scenarios {
+  set_time_limit(120s)
+  _ = random_season(seed, is_merry: true)
+}
+
+test "the referee's tipsy birds give prizes, and withhold them" with scenarios {
+  set_time_limit(120s)
+  var printed = ""
+  for seed in 0..20 { printed.add(random_season(seed, is_merry: true)) }
+  answers = printed.split('[').filter(turn => turn.contains("merry with wine"))
+  for sign in ["That's me!", "part of a longer phrase", "Every head turns", "never borrows"] {
+    expect answers.any(answer => answer.contains(sign))
   }
 }

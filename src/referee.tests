@@ -113,10 +113,17 @@ fn Referee.follow_question(
   offhand = sentence.compose(angle, host.position, item, phrase.of(in_mind)).words().join(" ")
   is_tipsy = replace(edit @has_drunk[Int(host)], false)
   expect printed.contains("{host.label}, merry with wine: \"") == is_tipsy
-  is_careful = item.is_prize()
-    and (@wariness[Int(host)] >= 4
-      or @winning_angles.has(angle)
-      or @old_names.any(name => is_said_of(name, item, offhand)))
+
+  // A tipsy bird says the first words that come, unless they would break rule 4 or rule 7.
+  is_wary = @wariness[Int(host)] >= 4
+  is_guarded = if is_tipsy {
+    is_wary and is_said_of(@name, item, offhand)
+  } else {
+    is_wary or @winning_angles.has(angle)
+  }
+
+  is_careful =
+    item.is_prize() and (is_guarded or @old_names.any(name => is_said_of(name, item, offhand)))
   expect printed.contains("picking each word with care") == (is_careful and not is_tipsy)
 
   var topics: List<Item> = [item]
@@ -253,6 +260,7 @@ fn Referee.follow_work(edit self, printed: Str) {
 fn Referee.check_table(self, printed: Str) {
   (open, rest) = printed.cut_text("Yours:")
   his = rest else ""
+  expect printed.count("?") == Set.of(@winning_angles).size
   for item in Item.all {
     (left, held) = (@left[Int(item)], @held[Int(item)])
     expect his.contains(item.label) == (held > 0)

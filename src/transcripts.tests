@@ -171,3 +171,44 @@ test "a bird begins the next feast sober" with scenarios {
     "quit",
   ])
 }
+
+const wine_wins: [u8] = embed "transcripts/wine_wins.txt"
+
+test "wine buys a question back, and the table lists it once" with scenarios {
+  expect_printed(wine_wins, "--seed 1", [
+    "Nobody",
+    "Hornbill, who deserves the wine?",
+    "share wine with Hornbill",
+    "Hornbill, who deserves the fish?",
+    "table",
+    "leave",
+  ])
+}
+
+const still_tipsy: [u8] = embed "transcripts/still_tipsy.txt"
+
+test "a bird stays tipsy until it answers" with scenarios {
+  expect_printed(still_tipsy, "--seed 1", [
+    "Everybody",
+    "Dove, who is the wine for?",
+    "share wine with Dove",
+    "Parrot, who is the fish for?",
+    "listen to Dove",
+    "Dove, who is the wine for?",
+    "Dove, who is the fish for?",
+    "leave",
+  ])
+}
+
+const tipsy_and_led: [u8] = embed "transcripts/tipsy_and_led.txt"
+
+test "a tipsy bird is led by a question that has won" with scenarios {
+  expect_printed(tipsy_and_led, "--seed 1", [
+    "A Weary Traveler",
+    "Dove, is the wine for a weary traveler?",
+    "share wine with Weaver",
+    "Weaver, is the yam for a weary traveler?",
+    "work",
+    "leave",
+  ])
+}
