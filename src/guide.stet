@@ -70,9 +70,11 @@ pub fn help() -> Text {
       Hornbill, may I have the soup?        Dove, is there any wine left?
       Weaver, is the stool taken?           Eagle, who deserves the goat?
       Dove, who will wash the pots?         Weaver, who took the honey?
-    You win all that's left of a thing if the answer gives it to your name, word for word. Each way of asking wins only once. You can also put the words in a bird's beak ("Dove, is the yam for all of us?"), but that alarms it.
+    You win all that's left of a thing if the answer gives it to your name, word for word. Once a way of asking has won, no sober bird falls for it again. You can also put the words in a bird's beak ("Dove, is the yam for all of us?"), but that alarms it.
 
     Every win alarms the birds. At {flock.wary_at} a bird is wary (?) and rephrases. At {flock.suspicious_at} it's suspicious (!), and each alarm costs you a feather. You need {homecoming.feathers_to_fly} feathers to fly home. A portion scores 1, and a seat {homecoming.seat_points}.
+
+    Share the palm wine, and the bird is tipsy until its next answer, whatever that's about, or until the feast ends. More wine lasts no longer. A tipsy bird can fall for a question that has already won, but it still rephrases if it's wary.
 
       table, hosts, help     look around (free)
       share yam with Dove    calm one bird by {game.calm_from_gift}, or {game.calm_from_favorite} with its favorite (free)
@@ -87,7 +89,7 @@ pub const season_help = """
 
   Habits: At each later feast, a bird's answers about dishes and seats are shuffled among the questions, so listen again. Its answers about chores and blame stay.
 
-  Old names: Each feast needs a new name. You still answer to the old ones, and their chores and blame are yours, but any bird rephrases before it gives one a prize. You can only suggest your present name.
+  Old names: Each feast needs a new name. You still answer to the old ones, and their chores and blame are yours, but any bird, even a tipsy one, rephrases before it gives one a prize. You can only suggest your present name.
 
   Leading: A bird that you have led into giving you a prize won't be led at any later feast. "hosts" lists those birds, and the names they know.
 

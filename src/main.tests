@@ -248,6 +248,12 @@ test "help explains a season at each of its feasts, and only there" with scenari
   }
 }
 
+test "help tells what wine does, and what it doesn't" with scenarios {
+  printed = transcript(["Nobody", "help"], options: each("", " --season"))
+  expect printed.contains("Share the palm wine, and the bird is tipsy until its next answer")
+  expect printed.contains("a question that has already won, but it still rephrases if it's wary")
+}
+
 // Plays the moves, has the referee check all that is printed, and returns the ending.
 fn refereed(name: Str, offer: Str, seed: Int, moves: [Move]) -> Text {
   printed = transcript([name, moves.map(move => move.line(offer)).join("\n")], seed)
