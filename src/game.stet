@@ -58,6 +58,15 @@ pub type Game {
   // Only a question fools a bird.
   claim every method except [ask] { @fooled == old @fooled }
 
+  // Only a gift makes a bird tipsy, and only a question sobers one.
+  claim every method except [ask, share] { @tipsy == old @tipsy }
+
+  // Each tipsy bird has cost him a portion of wine.
+  claim @tipsy.size <= @feast.won(:wine) - @feast.held(:wine)
+
+  // A way of asking is listed once, however often it has won.
+  claim every angle in @spent_angles { @spent_angles.count(each => each == angle) == 1 }
+
   // He never has more of a bird's feathers than he came with.
   claim every bird: Bird { @flock.of(bird).feathers <= @memory.flock.of(bird).feathers }
 
@@ -97,7 +106,7 @@ spec fn lists_lost_feathers(reclaimed: [Bird], was: Flock, now: Flock) -> Bool {
 
 pub fn Game.new(name: Phrase, dealt: Deal, memory: Memory = Memory {}) -> Game {
   claim result.name == name and result.memory == memory and result.flock == memory.flock
-  claim result.fooled.is_empty()
+  claim result.fooled.is_empty() and result.tipsy.is_empty()
   claim every portion in result.feast.portions { portion.holder is none }
   claim if memory == (Memory {}) {
     every bird: Bird { result.flock.of(bird).feathers == flock.feathers_lent }
@@ -197,6 +206,25 @@ pub fn Game.ask(edit self, asked: Question) -> Exchange {
       and (not (old self).spent_angles.has(asked.angle) or (old self).tipsy.has(result.bird))
   }
 
+  // Any answer sobers the bird who gives it, and no other.
+  claim if succeeds { result.is_tipsy == (old self).tipsy.has(result.bird) }
+  claim if succeeds {
+    every each: Bird {
+      @tipsy.has(each) == ((old self).tipsy.has(each) and each != result.bird)
+    }
+  }
+
+  // A tipsy bird says the first words that come, unless they would give a prize to an earlier name,
+  // or it's wary and they would give one to his present name.
+  claim if succeeds and result.is_tipsy and asked.item.is_prize() {
+    if (old self).offhand_answer(result.bird, asked) returns offhand {
+      is_wary = (old self).flock.of(result.bird).wariness >= flock.wary_at
+      is_barred = sentence.any_stands(offhand, @memory.names)
+        or (is_wary and sentence.name_stands(offhand, @name))
+      is_barred or result.reply.answer == offhand
+    }
+  }
+
   // A bird that was fooled at an earlier feast isn't led, and one that is led to a prize is fooled.
   claim if succeeds {
     result.is_led
@@ -225,7 +253,11 @@ pub fn Game.ask(edit self, asked: Question) -> Exchange {
   reply = @reply(bird, asked, is_careful)
   readings = reading.settle_reply(edit @feast, reply, @names())
   var reclaimed = List<Bird>()
-  for listener in Bird.all {
+  for at, listener in Bird.all {
+    invariant every each: Bird {
+      @flock.of(each).feathers >= (old self).flock.of(each).feathers - Int(Int(each) < at)
+    }
+
     nudged = if listener == bird and asked.offered is not none { alarm_at_leading } else { 0 }
     alarm = nudged + readings.sum(heard => @alarm_at(heard, listener, speaker: bird))
     if @flock.alarm(listener, alarm) { reclaimed.push(listener) }
@@ -263,6 +295,10 @@ fn Game.reply(self, bird: Bird, asked: Question, is_careful: Bool) -> Reply {
   claim if is_careful and asked.item.is_prize() { not sentence.any_stands(result.answer, @names()) }
   claim if sentence.name_stands(result.answer, @name) and result.afterthought is some(more) {
     sentence.name_stands(more, @name)
+  }
+
+  claim if asked.item.is_prize() and @offhand_answer(bird, asked) returns offhand {
+    (is_careful and sentence.any_stands(offhand, @names())) or result.answer == offhand
   }
 
   who = @phrase_in_mind(bird, asked)
@@ -318,6 +354,10 @@ pub fn Game.share(edit self, dish: Item, bird: Bird) -> Bool {
   claim if fails { identical(self, old self) }
   claim if succeeds { feast.spends_one((old self).feast, @feast, dish) }
   claim @turns_left == old @turns_left
+  claim every each: Bird {
+    @tipsy.has(each)
+      == ((old self).tipsy.has(each) or (succeeds and dish == :wine and each == bird))
+  }
 
   if dish.kind != :dish { fail Refusal.not_food(dish) }
   if @feast.held(dish) == 0 { fail Refusal.not_yours(dish) }

@@ -9,6 +9,7 @@ import ./feast
 import ./flock
 import ./game { Game, Memory }
 import ./guide
+import ./hosts { Bird }
 import ./naming
 import ./narration
 import ./phrase { Phrase }
@@ -127,6 +128,13 @@ fn respond(edit state: Game, line: Str, in_season: Bool = false) -> Text? {
   // Whatever is typed, only a question awards anything, and the rules of the game hold.
   claim if command.read(line, old state.name) returns move and move is not :ask(_) {
     feast.awards_nothing(old state.feast, state.feast)
+  }
+
+  // A bird grows tipsy only when the line shares wine with it.
+  claim if command.read(line, old state.name) returns move {
+    every bird: Bird {
+      if state.tipsy.has(bird) and not (old state).tipsy.has(bird) { move == :share(:wine, bird) }
+    }
   }
 
   claim feast.keeps_awards(old state.feast, state.feast)

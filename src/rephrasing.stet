@@ -25,6 +25,7 @@ table other_words(sense: Sense) -> Str {
 pub fn rephrase(said: Sentence, names: [Phrase], bird: Bird, mood: Mood) -> Sentence {
   claim not sentence.any_stands(result, names)
   claim result.item == said.item
+  claim sentence.any_stands(said, names) or result == said
 
   if said.best_fit(names) != :stands { return said }
   other = phrase.of(other_words(said.who.sense()))
