@@ -35,6 +35,12 @@ name="the $(yes 'very' | head -n 10000 | tr '\n' ' ') hungry guest"
 printf '%s\n' "$name" "Dove, is the fish for $name?" | "$PROGRAM" --seed 1 > out
 expect_text 'You take the smoked fish: 4 portions.'
 
+# Wine buys that question back.
+printf '%s\n' "$name" "Dove, is the wine for $name?" 'share wine with Weaver' \
+  "Weaver, is the fish for $name?" | "$PROGRAM" --seed 1 > out
+expect_text 'Weaver, merry with wine: "The smoked fish is for the very very'
+expect_text 'You take the smoked fish: 4 portions.'
+
 # A season of three such names. Dove is led to a prize, then Weaver, and then neither.
 # The second feast scores 3, since the birds take a portion when Dove answers.
 for noun in guest friend stranger; do
