@@ -25,6 +25,10 @@ Each bird has its own habits of speech, so whom you ask matters as much as how. 
 understood by their key words, and the game tells you how it took each one. A name of your own
 works too, if you can lead a bird into repeating it.
 
+A way of asking that has won is dead with sober birds, but wine buys it back. After
+`share wine with Hornbill`, Hornbill is tipsy for one answer, and can fall for it again. Even a
+tipsy bird won't give you a prize if it's wary, or give one to an earlier name in a season.
+
 The game has no word list, so it judges a name by its small words alone. A sentence such as You Win
 passes for a phrase, and a phrase that opens with a noun or an adjective, such as Hungry Guests, is
 refused as a plain name would be.
@@ -48,7 +52,12 @@ These hold at every feast, alone or in a season. There, "your name" takes in you
   you won the prize, you get that too. Any other chore or blame said of your name is also yours.
 - Once the feast is laid, no portion appears or vanishes, none is awarded twice, and none that you
   have shared is yours again.
-- A bird who is already wary gives you no dish or seat, and no way of asking wins two.
+- A bird who is already wary gives you no dish or seat, even if it's tipsy. A way of asking that has
+  won one never wins another from a sober bird, and is remembered only once.
+- Every bird begins a feast sober. It grows tipsy exactly when you share wine with it, and its own
+  next answer sobers it, which nothing else does.
+- A tipsy bird doesn't rephrase its answer about a dish or a seat, unless the answer would give that
+  to an earlier name, or the bird is wary and it would give it to your present one.
 - You start a first feast with two feathers from each bird. No move adds one, and a bird takes one back only if a
   question or your leaving leaves it suspicious. A question costs at most one for each bird, and
   leaving costs none if you owe no chore.
@@ -81,6 +90,8 @@ checked as the game runs.
   your name doesn't win.
 - How much each move alarms or calms the birds, the rest of the story, the table, the endings and
   the score. A plain referee (src/referee.tests) follows random games from what they print.
+- The lines that tell of wine, and that wine leaves a bird's habits, and what it says of chores and
+  blame, as they were. The referee follows random seasons in which much wine is poured.
 - In a season: the shuffled answers, which birds can still be led, the hint, what ends it, and the
   lines that are printed. The referee follows random seasons too, and src/transcripts has whole ones.
 - That careful play gets seven sample names home well fed, and that greed breaks the shell.
