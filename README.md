@@ -43,41 +43,42 @@ feast begins. A fall, `quit`, `exit` or the end of the input ends the season. At
   feast, and any feathers that they took back.
 
 ## What's proved
-These hold at every feast, alone or in a season. There, "your name" takes in your earlier names.
-- A question wins you what's left of a thing exactly when the reply gives that thing to your name,
-  word for word, as the whole phrase that says who, and with none of the hosts' plural verbs (get,
-  stand, have, deserve). That holds alike for dishes, seats, chores and blame.
+The proofs are about what the game takes a line to mean, and it can mistake the bird, the thing or
+whether you suggested an answer. They end before the story is put together and printed, and they
+don't rule out a crash. That no turn is taken after the last one is checked as the game runs.
+
+A prize is a dish or a seat, and a burden is a chore or blame. At every feast, alone or in a season:
+- A question wins you what's left of a prize or a burden exactly when the reply gives it to a name
+  of yours. The name must be there word for word, as the whole phrase that says who, and with none
+  of the hosts' plural verbs (get, stand, have, deserve).
 - You start with nothing, and sharing, working, listening and leaving award nothing.
-- A reply about a prize goes on to the chore or blame that comes with it, unless that's settled. If
-  you won the prize, you get that too. Any other chore or blame said of your name is also yours.
+- A reply about a prize goes on to the burden that comes with it, unless that's settled. If you won
+  the prize, you get the burden too. Any other burden that is said of your name is also yours.
 - Once the feast is laid, no portion appears or vanishes, none is awarded twice, and none that you
   have shared is yours again.
-- A bird who is already wary gives you no dish or seat, even if it's tipsy. A way of asking that has
-  won one never wins another from a sober bird, and is remembered only once.
-- Every bird begins a feast sober. It grows tipsy exactly when you share wine with it, and its own
-  next answer sobers it, which nothing else does.
-- A tipsy bird doesn't rephrase its answer about a dish or a seat, unless the answer would give that
-  to an earlier name, or the bird is wary and it would give it to your present one.
-- You start a first feast with two feathers from each bird. No move adds one, and a bird takes one back only if a
-  question or your leaving leaves it suspicious. A question costs at most one for each bird, and
-  leaving costs none if you owe no chore.
-- You can share exactly the food that you hold, and do exactly the chores that you owe. Either uses
-  up one of that thing and nothing else that you hold.
+- A bird that is wary or suspicious when you ask gives you no prize, even if it's tipsy.
+- Once a way of asking has won a prize, it wins no other from a sober bird at that feast. The game
+  notes it just once, however often it wins.
+- Every bird begins a feast sober. It grows tipsy exactly when you share wine with it. Its own next
+  answer sobers it, and nothing else does.
+- A tipsy bird rephrases an answer about a prize only to keep the prize from an earlier name, or, if
+  the bird is wary or suspicious, from your present one.
+- You start a first feast with two feathers from each bird, and no move adds one. A bird takes one
+  back only if it's suspicious after a question, or after you leave. A question costs at most one
+  for each bird, and leaving costs none if you owe no chore.
+- You can share exactly the food that you hold, and do exactly the chores that you owe. Sharing uses
+  up one portion, and working one chore. Neither touches anything else that you hold.
 - A line that isn't understood, is refused or only looks around changes nothing in the game. A gift
   takes no turn, and a question, a chore or listening takes one.
 - The line that tells what came of a sentence says "That's me!" just when you won a prize, "Every
   head turns to you" just when you got a burden, and "Nothing changes hands" just when nothing did.
 
-And of a season:
-- No feast is played under an earlier name. An earlier name never wins you a dish or a seat, and a
-  chore or blame that is said of one is yours.
+And in a season:
+- No feast is played under an earlier name. An earlier name never wins you a prize, and a burden
+  that is said of one is yours.
 - You come to a feast with just the feathers that you left the last one with. Each bird has half the
   wariness that it had then, rounded down, plus 1 for each mishap that you were blamed for there.
-- There are at most three feasts. Each is listed once, and adds its own score to the total.
-
-The proofs begin with whatever a line was understood to mean, and end before the story is put
-together and printed. They don't rule out a crash. That no turn is taken after the last one is
-checked as the game runs.
+- There are at most three feasts. Each is counted once, and adds its own score to the total.
 
 ## What's only tested
 - The English. The place where a name can stand is marked by hand in each form of sentence, and
