@@ -70,3 +70,90 @@ These gaps are named in NOTES.md or README.md, and can cost a player something.
 - **Names are judged by their small words,** as the season's ticket settled. You Win takes a dish
   from "The smoked fish is for you win". Nobody's Fool, Everybody's Friend, Half of You and Everyone
   Besides Me are refused with "No host would say that by accident".
+
+## 2027-01-09, at 147d646 (a second look)
+Five more small bugs, in the hint, in names and in the words for a seat. None was found in alarms,
+feathers, grudges or the score. The code hasn't changed, so the three above are still open.
+
+### What was tried
+- 2,000 random seasons under 12 names, followed by a separate model of what the last review left
+  out: wariness, feathers, grudges, falls, who can be led, each feast's table, and whether `listen`
+  tells the truth after a shuffle. All agreed.
+- The 2,248 hints to lead a bird in those seasons, typed as given. 58 lost, all as in bug 1.
+- The same lines without wine, against the builds from before the wine (abcd500) and, without
+  `--season`, from before the season (625c0fc). The output was the same, byte for byte.
+- Some 50 names by hand: introductions, sentences, names with a host or a dish in them, and names
+  with pronouns that a bird has to turn around.
+- Bad options, a terminal with Ctrl-D in mid-line, a closed input, a full output, and 300,000 lines
+  (about a second, in 14 MB).
+
+### Bugs, worst first
+The first line of each is the name.
+
+**1. The hint advises leading a bird that arrives wary, which can't win and can cost a feather.**
+With `--season --seed 1`:
+
+    Nobody
+    Hornbill, who deserves the soup?
+    Dove, is the fish for nobody?
+    Dove, is the wine for nobody?
+    leave
+    A Weary Traveler
+    Dove, is the yam for a weary traveler?
+
+- Right: the second feast's hint names Weaver, who is trusting, and from whom that question wins
+  the yam. NOTES.md has it advise the first bird "that can be led to say the name where it stands".
+  Dove arrives at 5, and a wary bird never says it there.
+- Seen: the hint is the last line above. Dove answers "…for a weary traveler that can sing". The
+  birds take a portion, and Dove goes to 7 and takes back a feather.
+
+**2. A sentence is taken as the name, if its helping verb is shortened or is one such as "could".**
+With `--seed 1`:
+
+    My name's Nobody
+    Hornbill, who deserves the yam?
+
+- Right: the name is Nobody, as after `My name is Nobody`, and it wins the yam. Or else the line is
+  refused, since NOTES.md refuses a sentence with a helping verb.
+- Seen: the name is My Name's Nobody for the whole feast. Hornbill says "Nobody deserves the pounded
+  yam", and the game says "Your name isn't in it".
+- Likewise accepted: `You could call me Nobody`, `Nobody would know`, `Nobody did it`, `Everybody
+  isn't here` and `Nobody could come`, though `Nobody can come` is refused. Nobody Could Come then
+  wins from "The pounded yam is for nobody could come". README.md's limit, You Win, has no such verb.
+
+**3. The shady seat is taken for the carved stool.** With `--seed 1`:
+
+    Nobody
+    Hornbill, who deserves the shady seat?
+
+- Right: the question is about the mat, which the table lists as "the shady mat  a seat". Or else
+  the game asks which seat, at no cost.
+- Seen: "You ask Hornbill who deserves the carved stool." The turn and the way of asking are spent
+  on the stool, and the player owes its chore. After that, `Hornbill, may I have the other seat?` is
+  refused with "The carved stool is already taken", while the mat is free.
+
+**4. The hint and the birds speak nonsense for some names with "you" in them.** With `--seed 1`:
+
+    You All
+    Weaver, is the goat for you all?
+
+- Right: English. The hint should offer "us all", which does win, and Weaver should say "we all".
+- Seen: the hint is "Dove, is the yam for me all?", and Weaver says "I all get the goat meat".
+- Likewise "me two" for You Two, "whoever asks i first" for Whoever Asks You First, and "the guest i
+  were expecting" for The Guest You Were Expecting.
+
+**5. A guest is refused as a dish, and a host is accepted as a guest.**
+- Input: the names `The Yam-Loving Guest` and `The Good-Looking Eagle`.
+- Right: the first is accepted and the second refused. NOTES.md refuses "a host or a thing at the
+  feast", and The One Who Cooked the Soup is accepted.
+- Seen: the first gets "That is at the feast already, and it isn't you", and so does The
+  Wine-Drinking Stranger. The second is accepted, and so is The Hot Steaming Soup.
+
+### For the owner to decide
+README.md says that a line is understood by its key words, and may be mistaken. These cost something.
+
+- **Asking for water hands out a chore.** As Nobody with `--seed 1`, `Dove, may I have some water?`
+  is taken as asking who will fetch it, and the player then has to.
+- **A courtesy at the end changes the question.** `Weaver, who is the yam for, if I may ask?` is
+  taken as asking who may eat it.
+- **`leave?` leaves at once,** though a question mark turns any longer command into a question.
