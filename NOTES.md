@@ -1,9 +1,7 @@
 # Notes
 
 ## Open questions about the spec
-- Should wine get a prize out of a wary bird, or for an earlier name? A tipsy bird is to answer
-  without picking its words, but rules 4 and 7 forbid those prizes. Here the rules win: a tipsy bird
-  rephrases just those answers. It's still "merry with wine", and the answer still sobers it.
+None.
 
 ## Rules that must always hold
 1. I win something only when a host says my name word for word, where a name could stand.
@@ -52,6 +50,8 @@ The game's `help` gives the thresholds, the points and what each command costs.
 - Shared wine calms like any gift, and makes the bird tipsy, which is said each time. Its next
   answer is "merry with wine", and can win by a way of asking that has already won. That win alarms
   and scores like any other. Wine changes no habit, no leading, and nothing said of chores or blame.
+- Wine never gets a prize out of a wary bird, or for an earlier name. A tipsy bird rephrases just
+  those answers. It's still "merry with wine", and the answer still sobers it.
 - Any answer sobers the bird who gives it, and nothing else does, not even a refused question or
   being overheard. More wine lasts no longer. Every bird begins each feast sober.
 - Each chore left undone alarms every bird by 2 as you leave. A feather is never lent again.
