@@ -212,3 +212,44 @@ test "a tipsy bird is led by a question that has won" with scenarios {
     "leave",
   ])
 }
+
+const hint_past_dove: [u8] = embed "transcripts/hint_past_dove.txt"
+
+test "the hint passes over a bird that arrives wary" with scenarios {
+  expect_printed(hint_past_dove, "--season --seed 1", [
+    "Nobody",
+    "Hornbill, who deserves the soup?",
+    "Dove, is the fish for nobody?",
+    "Dove, is the wine for nobody?",
+    "leave",
+    "A Weary Traveler",
+    "Weaver, is the yam for a weary traveler?",
+    "quit",
+  ])
+}
+
+const hint_all_wary: [u8] = embed "transcripts/hint_all_wary.txt"
+
+test "the hint says so when every bird who could be led is wary" with scenarios {
+  expect_printed(hint_all_wary, "--season --seed 1", [
+    "Nobody",
+    "Hornbill, who deserves the soup?",
+    "Weaver, is the goat taken?",
+    "leave",
+    "A Weary Traveler",
+    "quit",
+  ])
+}
+
+const hint_nearly_wary: [u8] = embed "transcripts/hint_nearly_wary.txt"
+
+test "the hint still names a bird that is one short of wary" with scenarios {
+  expect_printed(hint_nearly_wary, "--season --seed 1", [
+    "Nobody",
+    "Hornbill, who deserves the soup?",
+    "leave",
+    "A Weary Traveler",
+    "Dove, is the yam for a weary traveler?",
+    "quit",
+  ])
+}
