@@ -64,7 +64,9 @@ pub fn Referee.check_welcome(self, printed: Str) {
   birds = Bird.all.filter(bird => @fooled_before.has(bird)).map(bird => bird.label).join(", ")
   expect printed.contains("Names they know: {names}.") == not names.is_empty()
   expect printed.contains("Won't be led again: {birds}.") == not birds.is_empty()
-  for bird in @fooled_before { expect not printed.contains("suggest them: \"{bird.label}") }
+  for bird in Bird.all.filter(bird => @fooled_before.has(bird) or @wariness[Int(bird)] >= 4) {
+    expect not printed.contains("suggest them: \"{bird.label}")
+  }
 }
 
 pub fn Referee.status(self) -> Text {
