@@ -18,6 +18,7 @@ None.
 9. No rule of a season touches a game without `--season`.
 10. A bird is tipsy only from wine that I shared with it, and for one answer only.
 11. Apart from `help`, no rule of wine touches a game in which I share none.
+12. If the hint tells me to suggest my name, its question wins when I type it as my first move.
 
 ## Other rules
 The game's `help` gives the thresholds, the points and what each command costs.
@@ -77,6 +78,7 @@ The game's `help` gives the thresholds, the points and what each command costs.
   does at all later feasts. Only its own answer counts, and not Parrot's repeating it afterward.
   Eagle and Hornbill were never led, so `hosts` doesn't list them.
 - The welcome's hint advises leading Dove, or else Weaver, or else Parrot: the first that can be
-  led to say the name where it stands. If none can, it says so.
+  led to say the name where it stands, and doesn't arrive wary or suspicious. If there is none, it
+  says whether those who could be led are all wary, or none can be.
 - A bird begins a later feast with half the wariness that it had after you left, rounded down, plus
   1 for each mishap that you were blamed for at that feast. Arriving costs no feather.

@@ -49,17 +49,23 @@ const ways_to_lead: List<(Angle, Text)> = [
   (:permission, "may the yam go to"),
 ]
 
-// Offers the first question that a bird would answer with the name, where it can stand.
+// Offers the first question that a trusting bird would answer with the name, where it can stand.
 fn advice_to_lead(state: Game) -> Text {
   offer = echo.turned_around(state.name).words.join(" ")
+  var has_passed_over = false
   for bird in [Bird.dove, :weaver, :parrot].filter(each => state.can_lead(each)) {
     for (angle, asks) in ways_to_lead {
-      if sentence.compose(angle, bird.position, :yam, state.name).fit(state.name) == :stands {
+      answer = sentence.compose(angle, bird.position, :yam, state.name)
+      if answer.fit(state.name) != :stands { continue }
+      if state.flock.of(bird).mood() == :trusting {
         return "so you'll have to suggest them: \"{bird.label}, {asks} {offer}?\""
       }
+
+      has_passed_over = true
     }
   }
 
+  if has_passed_over { return "and every bird who would borrow them is wary." }
   "and none will borrow them from you any more."
 }
 
