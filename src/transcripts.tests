@@ -253,3 +253,32 @@ test "the hint still names a bird that is one short of wary" with scenarios {
     "quit",
   ])
 }
+
+const sentence_as_name: [u8] = embed "transcripts/sentence_as_name.txt"
+
+test "a sentence isn't taken for a name, and \"My name's\" introduces one" with scenarios {
+  expect_printed(sentence_as_name, "--seed 1", [
+    "Nobody could come",
+    "Nobody would know",
+    "Nobody did it",
+    "Everybody isn't here",
+    "You could call me Nobody",
+    "Nobody won't eat",
+    "My name's Nobody",
+    "Hornbill, who deserves the fish?",
+    "leave",
+  ])
+}
+
+const names_with_verbs: [u8] = embed "transcripts/names_with_verbs.txt"
+
+test "a name may have a helping verb in a clause, or an 's" with scenarios {
+  expect_printed(names_with_verbs, "--season --seed 1", [
+    "The One Who Could Eat",
+    "leave",
+    "Whoever's Hungry",
+    "leave",
+    "The King's Guest",
+    "leave",
+  ])
+}
