@@ -27,7 +27,9 @@ The game's `help` gives the thresholds, the points and what each command costs.
   phrase isn't that ("nobody at all"), and nor is the subject of a plural verb ("all of you get it").
 - A name is a phrase for a person that opens with a small word ("the…", "his…", "whoever…",
   "all of…", "nobody"). A plain name, and a host or a thing at the feast, are refused. So is a
-  sentence with a helping verb ("is", "can"), or one like "nobody knows".
+  sentence with any helping verb ("is", "could", "didn't", "'ll"), or one like "nobody knows". A
+  helping verb may stand in a clause, as in The One Who Could Eat.
+- "My name is", "My name's", "Call me", "I am" or "I'm" before a name isn't part of it.
 - A host makes a phrase the subject of a sentence only if its number is plain, as in "the next
   guest" or "the guest and his wife". Any other is made an object: "The yam is for the ibis".
 - Case and punctuation don't matter when words are compared.

@@ -7,7 +7,7 @@ import ./words
 
 pub type Unsuitable = not_a_phrase | already_here | already_known
 
-const introductions: List<Text> = ["my name is", "call me", "i am", "i'm"]
+const introductions: List<Text> = ["my name is", "my name's", "call me", "i am", "i'm"]
 
 // `known` are the names that he took at earlier feasts.
 pub fn read(line: Str, known: [Phrase] = []) -> Phrase {

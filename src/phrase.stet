@@ -21,9 +21,14 @@ const determiners =
 const quantifiers = "all both most many several none one either neither whichever"
 const relatives = "who who's whom whose which that whoever whoever's whichever"
 const links = "of in at on with without from to for by beside behind near who whom that and or"
-const finite_verbs = "is are am was were has have gets may can will must shall should does"
 const places = "under over above below among around across outside inside after before here there"
 const numbers = "two three four five six seven eight nine ten eleven twelve few many some rest"
+
+const modals = "can cannot could may might must shall should will would ought"
+const verbs = "am is are was were be been has have had do does did gets {modals}"
+
+// As in "no one'll come". An 's isn't here, since "the king's guest" has one too.
+const shortened_verbs = "ll d ve re m"
 
 // Spelling doesn't give a noun's number: the ibis is one, and the hungry are many.
 const regular_nouns = "guest friend stranger traveler visitor host bird creature tortoise one"
@@ -64,16 +69,44 @@ fn Phrase.breaks_off(self) -> Bool {
 // A verb makes a sentence of the words, unless it's in a clause.
 fn Phrase.is_sentence(self) -> Bool {
   if @opens_with_pronoun_and_verb() { return true }
-  verb_at = @words.find_where(word => is_among(word, finite_verbs)) else return false
-  not @has_clause_before(verb_at)
+  parted = @with_verbs_apart()
+  for at in 1..parted.words.size {
+    if is_verb(parted.words[at], after: parted.words[at - 1]) {
+      return not parted.has_clause_before(at)
+    }
+  }
+
+  false
 }
 
-// After "nobody" or "someone else", a word with a verb's final s is taken for one.
+// "The one who'll eat" becomes "the one who 'll eat".
+fn Phrase.with_verbs_apart(self) -> Phrase {
+  var parted = List<Text>()
+  for word in @words {
+    if word.cut('\'') is (stem, some(ending)) and is_among(ending, shortened_verbs) {
+      parted.append([stem, "'{ending}"])
+    } else {
+      parted.push(word)
+    }
+  }
+
+  Phrase { words: parted }
+}
+
+fn is_verb(word: Str, after: Str) -> Bool {
+  match (after, word) {
+    // As in "the guest with nothing to do", "a would-be guest" and "the do-gooder".
+    ("to" | "would", "be") | ("to", "do") | ("a" | "the", "would" | "do") => false
+    else => is_among(word, verbs) or word.starts_with("'") or word.contains("n't")
+  }
+}
+
+// After "nobody" or "someone else", a word with a verb's final s is taken for one. So are "need"
+// and "dare", which may be nouns elsewhere.
 fn Phrase.opens_with_pronoun_and_verb(self) -> Bool {
   [first, next, ..] = @words.filter(word => word != "else") else return false
-  is_among(first, indefinites)
-    and next.ends_with("s")
-    and not ["ss", "us", "'s"].any(end => next.ends_with(end))
+  has_final_s = next.ends_with("s") and not ["ss", "us", "'s"].any(end => next.ends_with(end))
+  is_among(first, indefinites) and (has_final_s or is_among(next, "need dare"))
 }
 
 // The word that the rest describes, such as "guest" in "the guest of honor" and in "the guest
