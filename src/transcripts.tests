@@ -282,3 +282,20 @@ test "a name may have a helping verb in a clause, or an 's" with scenarios {
     "leave",
   ])
 }
+
+const water_and_honey: [u8] = embed "transcripts/water_and_honey.txt"
+
+test "asking for water or honey is refused, and asking who will carry it or stole it isn't"
+    with scenarios {
+  expect_printed(water_and_honey, "--seed 1", [
+    "Nobody",
+    "Dove, may I have some water?",
+    "Dove, may I have some honey?",
+    "Hornbill, who is the water for?",
+    "Give me some honey, Dove",
+    "Dove, who will carry the water?",
+    "fetch the water",
+    "Hornbill, who stole the honey?",
+    "leave",
+  ])
+}
