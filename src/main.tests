@@ -409,3 +409,67 @@ test "the referee's tipsy birds give prizes, and withhold them" with scenarios {
     expect answers.any(answer => answer.contains(sign))
   }
 }
+
+fn after_winning_wine(name: Str) -> Game {
+  var state = Game.new(phrase.of(name), deal.from_seed(1))
+  _ = respond(edit state, "Weaver, is the wine for {name}?")
+  expect state.feast.held(:wine) == 4
+  state
+}
+
+fn expect_refused(state: Game, line: Str, reason: Str) {
+  var tried = copy state
+  expect respond(edit tried, line) == reason
+  expect tried == state
+}
+
+// What the line is taken to ask about, or none if it isn't understood as a question.
+fn topic_of(state: Game, line: Str) -> feast.Item? {
+  move = command.read(line, state.name) catch _ { return none }
+  if move is :ask(asked) { asked.item } else { none }
+}
+
+// Every way of asking for a prize, with THING for the prize and NAME for the player's name.
+fn requests() -> List<Text> {
+  Angle.all[..6].map(
+    angle => "Dove, {angle.asks.replace("ITEM", "THING").replace("VERB", "have")}?"
+  )
+    + [
+      "Give me THING, Dove",
+      "Listen, Dove, may I have THING",
+      "Is Eagle saving THING, Weaver?",
+      "Parrot, is THING for NAME?",
+      "Could you please tell me about THING?",
+    ]
+}
+
+const not_on_table = "That isn't on the table. Ask who will fetch the water, or who took the honey."
+
+test "no way of asking for water or honey costs anything, whatever words are in the name" {
+  name = each("nobody", "the guest who carries drums", "the missing guest")
+  state = after_winning_wine(name)
+  for request in requests() {
+    for thing in ["some water", "the honey", "the water I took", "honey to carry home"] {
+      expect_refused(state, request.replace("THING", thing).replace("NAME", name), not_on_table)
+    }
+  }
+}
+
+test "each word for the work or the theft makes it a question about the water or the honey" {
+  state = after_winning_wine("nobody")
+  for word in "fetch fetches fetched fetching carry carries carried carrying".words() {
+    expect topic_of(state, "Dove, who {word} the water?") == :water
+    expect topic_of(state, "Dove, who {word} the yam?") != :water
+  }
+
+  for word in "took stole ate missing blame fault".words() {
+    expect topic_of(state, "Dove, the honey: who {word}?") == :honey
+    expect topic_of(state, "Dove, who {word} the yam?") == :yam
+  }
+}
+
+test "water or honey along with another thing is one thing too many" {
+  state = after_winning_wine("nobody")
+  expect_refused(state, "May I have water with the yam?", "One thing at a time: yam or water?")
+  expect_refused(state, "May I have honey and water?", "One thing at a time: water or honey?")
+}
