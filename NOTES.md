@@ -1,7 +1,9 @@
 # Notes
 
 ## Open questions about the spec
-None.
+- Should the pots, the floor and the calabash need a word for the work or the damage, as the water
+  and the honey do? "May I sit on the floor?" is taken as asking who will sweep it, and can hand the
+  player that chore. The ticket gave words and a refusal only for those two, so the rest have none.
 
 ## Rules that must always hold
 1. I win something only when a host says my name word for word, where a name could stand.
@@ -48,6 +50,9 @@ The game's `help` gives the thresholds, the points and what each command costs.
   leads for a player named You. A courtesy such as "can you tell me" never does.
 - A question goes to the host whose name is set off by punctuation, or else to the first it names.
 - A question that names no host goes to the last one asked, and at first to Eagle.
+- A question is about the water only if it has a form of "fetch" or "carry", and about the honey
+  only if it has "took", "stole", "ate", "missing", "blame" or "fault". Any other that names just
+  one of them is refused as not on the table. The words of a suggested name don't count.
 - "Give me…" is a request and not a gift, and "Listen…" is a question if it names a thing.
 - A shared portion is a gift from what you won. It scores nothing, and never returns to the table.
 - Shared wine calms like any gift, and makes the bird tipsy, which is said each time. Its next

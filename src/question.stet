@@ -10,7 +10,7 @@ import ./words { is_among }
 // host to say.
 pub data Question { bird: Bird?, item: Item, angle: Angle, offered: Phrase? = none }
 
-pub type Unclear = no_item | several_items(Item, Item) | no_angle(Item)
+pub type Unclear = no_item | several_items(Item, Item) | not_on_table | no_angle(Item)
 
 // The first row with a word in the question decides, so the vaguer cues come last.
 const cues: List<(Angle, Text)> = [
@@ -25,6 +25,14 @@ const cues: List<(Angle, Text)> = [
   ),
 ]
 
+// A guest might want some water or honey for himself. It takes one of these words to show that he
+// means the chore or the theft.
+table burden_cues(item: Item) -> Str? {
+  :water => "fetch fetches fetched fetching carry carries carried carrying"
+  :honey => "took stole ate missing blame fault"
+  else   => none
+}
+
 pub fn read(line: [Text], name: Phrase) -> Question {
   // "Can you tell me" doesn't offer the name You. But a longer name may have such words in it.
   said = if name.words.size == 1 { without_courtesy(line) } else { copy line }
@@ -36,19 +44,26 @@ pub fn read(line: [Text], name: Phrase) -> Question {
 }
 
 fn read_plain(said: [Text]) -> Question {
-  item = item_in(said)
+  item = topic_in(said)
   angle = sentence.burden_angle(item)
     else angle_in(without_courtesy(said))
     else fail Unclear.no_angle(item)
   Question { bird: bird_in(said), item, angle }
 }
 
+// What a question is about.
+fn topic_in(said: [Text]) -> Item {
+  item = item_in(said)
+  if burden_cues(item) is some(needed) and not has_any(said, needed) { fail Unclear.not_on_table }
+  item
+}
+
 // The first host that is named.
 pub fn bird_in(said: [Text]) -> Bird? { said.filter_map(word => Bird.from_name(word)).first() }
 
 pub fn items_in(said: [Text]) -> List<Item> {
-  named = Item.all.filter(item => said.any(word => is_among(word, item.keywords)))
-  if named.is_empty() and said.any(word => is_among(word, "seat chair")) { [:stool] } else { named }
+  named = Item.all.filter(item => has_any(said, item.keywords))
+  if named.is_empty() and has_any(said, "seat chair") { [:stool] } else { named }
 }
 
 pub fn item_in(said: [Text]) -> Item {
@@ -61,11 +76,13 @@ pub fn item_in(said: [Text]) -> Item {
 
 fn angle_in(said: [Text]) -> Angle? {
   for (angle, keywords) in cues {
-    if said.any(word => is_among(word, keywords)) { return angle }
+    if has_any(said, keywords) { return angle }
   }
 
   none
 }
+
+fn has_any(said: [Text], keywords: Str) -> Bool { said.any(word => is_among(word, keywords)) }
 
 // "Can you tell me who the soup is for?" doesn't ask for permission.
 fn without_courtesy(line: [Text]) -> List<Text> {
