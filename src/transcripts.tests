@@ -299,3 +299,19 @@ test "asking for water or honey is refused, and asking who will carry it or stol
     "leave",
   ])
 }
+
+const which_seat: [u8] = embed "transcripts/which_seat.txt"
+
+test "the shady seat is the mat, and a seat alone is neither" with scenarios {
+  expect_printed(which_seat, "--seed 1", [
+    "Nobody",
+    "Weaver, is that chair taken?",
+    "Hornbill, who deserves the shady seat?",
+    "Hornbill, may I have the other seat?",
+    "Weaver, is the seat on the mat taken?",
+    "Hornbill, may I have the carved chair?",
+    "work",
+    "work",
+    "leave",
+  ])
+}
