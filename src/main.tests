@@ -435,20 +435,23 @@ fn requests() -> List<Text> {
     angle => "Dove, {angle.asks.replace("ITEM", "THING").replace("VERB", "have")}?"
   )
     + [
-      "Give me THING, Dove",
+      "Give me THING next, Dove",
       "Listen, Dove, may I have THING",
       "Is Eagle saving THING, Weaver?",
       "Parrot, is THING for NAME?",
-      "Could you please tell me about THING?",
+      "Could you please tell me who gets THING?",
     ]
 }
+
+// These are too vague to get an answer about any prize.
+const vague_requests: List<Text> = ["Give me THING, Dove", "Could you please tell me about THING?"]
 
 const not_on_table = "That isn't on the table. Ask who will fetch the water, or who took the honey."
 
 test "no way of asking for water or honey costs anything, whatever words are in the name" {
   name = each("nobody", "the guest who carries drums", "the missing guest")
   state = after_winning_wine(name)
-  for request in requests() {
+  for request in requests() + vague_requests {
     for thing in ["some water", "the honey", "the water I took", "honey to carry home"] {
       expect_refused(state, request.replace("THING", thing).replace("NAME", name), not_on_table)
     }
@@ -472,4 +475,54 @@ test "water or honey along with another thing is one thing too many" {
   state = after_winning_wine("nobody")
   expect_refused(state, "May I have water with the yam?", "One thing at a time: yam or water?")
   expect_refused(state, "May I have honey and water?", "One thing at a time: water or honey?")
+}
+
+const which_seat = "Which seat: the carved stool or the shady mat?"
+
+test "a seat that is described as the table lists it is that seat, however it's asked for" {
+  (seat, noun) = (each(feast.Item.all.filter(item => item.kind == :seat)), each("seat", "chair"))
+  [_, adjective, _] = seat.label.words().list() else panic("as in \"the shady mat\"")
+  state = after_winning_wine("nobody")
+  for request in requests() {
+    for thing in [
+      "the {adjective} {noun}",
+      "that {adjective} little {noun}",
+      "the {noun} that is {adjective}",
+      "the {noun} on the {seat.name}",
+    ] {
+      expect topic_of(state, request.replace("THING", thing).replace("NAME", "nobody")) == seat
+    }
+  }
+
+  expect topic_of(state, "Dove, may I have the {adjective} one?") == seat
+  expect topic_of(state, "Dove, is the {adjective} goat for no one?") == :goat
+}
+
+test "the game never guesses which seat, whichever are free and whatever words are in the name" {
+  name = each("nobody", "the shady guest", "the one who carved it")
+  var state = after_winning_wine(name)
+  for seat in ["stool", "mat"] {
+    if each(false, true) { _ = respond(edit state, "Eagle, who is the {seat} for?") }
+  }
+
+  for request in requests() + vague_requests {
+    for thing in ["the seat", "a chair", "the other seat", "the chairs", "a seat by the water"] {
+      expect_refused(state, request.replace("THING", thing).replace("NAME", name), which_seat)
+    }
+  }
+}
+
+test "a described seat along with another thing is one thing too many" {
+  (line, things) = each(
+    ("Who gets the stool or the shady seat?", "stool or mat"),
+    ("Who gets the shady seat or the carved one?", "stool or mat"),
+    ("Who gets the fish on the carved chair?", "fish or stool"),
+  )
+  expect_refused(after_winning_wine("nobody"), line, "One thing at a time: {things}?")
+}
+
+test "a command needn't say which seat, since it can do nothing with either" {
+  state = after_winning_wine("nobody")
+  expect_refused(state, "share my seat with Dove", "Only food and drink can be shared.")
+  expect command.read("share wine with Dove on the shady seat", state.name) == :share(:wine, :dove)
 }
