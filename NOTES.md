@@ -53,6 +53,8 @@ The game's `help` gives the thresholds, the points and what each command costs.
 - A question is about the water only if it has a form of "fetch" or "carry", and about the honey
   only if it has "took", "stole", "ate", "missing", "blame" or "fault". Any other that names just
   one of them is refused as not on the table. The words of a suggested name don't count.
+- In a question, the shady seat, chair or "one" is the mat, and the carved one is the stool. One
+  about a seat or a chair that doesn't say which is refused, even if only one is free.
 - "Give me…" is a request and not a gift, and "Listen…" is a question if it names a thing.
 - A shared portion is a gift from what you won. It scores nothing, and never returns to the table.
 - Shared wine calms like any gift, and makes the bird tipsy, which is said each time. Its next

@@ -153,6 +153,7 @@ pub fn unclear(reason: Unclear) -> Text {
     :no_item =>
       "The hosts only talk about the feast. Name something on the \"table\", or type \"help\"."
     :several_items(first, second) => "One thing at a time: {first.name} or {second.name}?"
+    :which_seat => "Which seat: the carved stool or the shady mat?"
     :not_on_table => "That isn't on the table. Ask who will fetch the water, or who took the honey."
     :no_angle(item) => "What about {item.label}? You can ask who it's for, who may have it, who "
       + "is next for it, who deserves it, whether it's taken, or whether any is left."

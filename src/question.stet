@@ -10,7 +10,7 @@ import ./words { is_among }
 // host to say.
 pub data Question { bird: Bird?, item: Item, angle: Angle, offered: Phrase? = none }
 
-pub type Unclear = no_item | several_items(Item, Item) | not_on_table | no_angle(Item)
+pub type Unclear = no_item | several_items(Item, Item) | which_seat | not_on_table | no_angle(Item)
 
 // The first row with a word in the question decides, so the vaguer cues come last.
 const cues: List<(Angle, Text)> = [
@@ -33,6 +33,14 @@ table burden_cues(item: Item) -> Str? {
   else   => none
 }
 
+const any_seat = "seat seats chair chairs"
+
+table seat_described(word: Str) -> Item? {
+  "carved" => :stool
+  "shady"  => :mat
+  else     => none
+}
+
 pub fn read(line: [Text], name: Phrase) -> Question {
   // "Can you tell me" doesn't offer the name You. But a longer name may have such words in it.
   said = if name.words.size == 1 { without_courtesy(line) } else { copy line }
@@ -53,21 +61,41 @@ fn read_plain(said: [Text]) -> Question {
 
 // What a question is about.
 fn topic_in(said: [Text]) -> Item {
-  item = item_in(said)
-  if burden_cues(item) is some(needed) and not has_any(said, needed) { fail Unclear.not_on_table }
+  var items = named_in(said)
+  has_seat = has_any(said, any_seat)
+
+  // "The carved one" is a seat too, but "the carved goat" isn't.
+  if has_seat or (items.is_empty() and said.has("one")) {
+    described = said.filter_map(word => seat_described(word))
+    items = Item.all.filter(item => items.has(item) or described.has(item))
+  }
+
+  // "A seat by the water" is only about a seat.
+  if has_seat and items.all(item => lacks_cue(item, said)) { fail Unclear.which_seat }
+  item = only_one(items)
+  if lacks_cue(item, said) { fail Unclear.not_on_table }
   item
+}
+
+fn lacks_cue(item: Item, said: [Text]) -> Bool {
+  burden_cues(item) is some(needed) and not has_any(said, needed)
 }
 
 // The first host that is named.
 pub fn bird_in(said: [Text]) -> Bird? { said.filter_map(word => Bird.from_name(word)).first() }
 
+fn named_in(said: [Text]) -> List<Item> { Item.all.filter(item => has_any(said, item.keywords)) }
+
+// The things in a command. It can do nothing with either seat, so the stool stands for both.
 pub fn items_in(said: [Text]) -> List<Item> {
-  named = Item.all.filter(item => has_any(said, item.keywords))
-  if named.is_empty() and has_any(said, "seat chair") { [:stool] } else { named }
+  named = named_in(said)
+  if named.is_empty() and has_any(said, any_seat) { [:stool] } else { named }
 }
 
-pub fn item_in(said: [Text]) -> Item {
-  match items_in(said) {
+pub fn item_in(said: [Text]) -> Item { only_one(items_in(said)) }
+
+fn only_one(items: [Item]) -> Item {
+  match items {
     [] => fail Unclear.no_item
     [item] => item
     [first, second, ..] => fail Unclear.several_items(first, second)

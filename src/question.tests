@@ -5,7 +5,7 @@ test "a question has a host, an item and an angle" {
     == Question { bird: :hornbill, item: :soup, angle: :permission }
   expect understood("who is the palm wine for")
     == Question { bird: none, item: :wine, angle: :owner }
-  expect understood("Is that seat taken?").item == :stool
+  expect understood("Is that carved seat taken?").item == :stool
   expect understood("Is the seat on the mat taken?").item == :mat
   expect understood("Dove, is Eagle saving the fish?").bird == :dove
 }
@@ -34,6 +34,7 @@ test "the game's own wording of a question is understood the same way" {
 test "an unclear question says what it lacks" {
   expect understood("Eagle, how are you?") fails :no_item
   expect understood("Who gets the soup and the yam?") fails :several_items(:yam, :soup)
+  expect understood("Is that seat taken?") fails :which_seat
   expect understood("Nice soup!") fails :no_angle(:soup)
 }
 
