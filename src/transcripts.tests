@@ -315,3 +315,18 @@ test "the shady seat is the mat, and a seat alone is neither" with scenarios {
     "leave",
   ])
 }
+
+const one_bird: [u8] = embed "transcripts/one_bird.txt"
+
+test "a gift that names two birds is refused, and costs nothing" with scenarios {
+  expect_printed(one_bird, "--seed 1", [
+    "Nobody",
+    "Hornbill, who deserves the wine?",
+    "share the wine that Eagle loves with Hornbill",
+    "share wine with Hornbill",
+    "Hornbill, who deserves the fish?",
+    "give fish to Dove and Eagle",
+    "table",
+    "leave",
+  ])
+}
