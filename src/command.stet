@@ -17,9 +17,18 @@ pub type Command =
 
 pub type Incomplete = share_with_whom | listen_to_whom
 
+pub spec fn names_only(said: [Text], bird: Bird) -> Bool {
+  every each: Bird { said.has(each.name) == (each == bird) }
+}
+
 // A line is a question unless it begins with a command's word. A question mark overrules that word,
 // as in "Share the soup with whom, Dove?", and so does a sign that a host is being spoken to.
 pub fn read(line: Str, name: Phrase) -> Command {
+  // A gift of a dish is for the one bird that the line names.
+  claim if succeeds and result is :share(dish, bird) and dish.kind == :dish {
+    names_only(words.split(line), bird)
+  }
+
   said = words.split(line)
   is_question = said.size > 1 and line.has('?')
   verb = if is_question { "" } else { said.first() else "" }

@@ -526,3 +526,39 @@ test "a command needn't say which seat, since it can do nothing with either" {
   expect_refused(state, "share my seat with Dove", "Only food and drink can be shared.")
   expect command.read("share wine with Dove on the shady seat", state.name) == :share(:wine, :dove)
 }
+
+test "a gift goes to the one bird that the line names, and to none if it names two" {
+  (bird, other) = (each(Bird.all), each(Bird.all))
+  var state = Game.new(phrase.of("nobody"), deal.from_seed(1))
+  _ = respond(edit state, "Hornbill, who deserves the wine?")
+  _ = respond(edit state, "Weaver, is the fish taken?")
+
+  // He holds none of the yam.
+  for dish in [feast.Item.wine, :fish, :yam] {
+    for form in [
+      "share the DISH that OTHER loves with BIRD",
+      "give BIRD the DISH that OTHER loves",
+      "Give DISH to OTHER and BIRD.",
+      "share OTHER's DISH with BIRD",
+      "give the DISH that BIRD loves to OTHER’s beak",
+    ] {
+      line =
+        form.replace("DISH", dish.name).replace("OTHER", other.label).replace("BIRD", bird.label)
+      if bird != other {
+        expect_refused(state, line, "One bird at a time. Try \"share yam with Dove\".")
+      } else {
+        expect command.read(line, state.name) == :share(dish, bird)
+      }
+    }
+  }
+}
+
+test "two birds don't hide that a line gives no dish" {
+  state = after_winning_wine("nobody")
+  expect_refused(state, "give Dove and Eagle the mat", "Only food and drink can be shared.")
+  expect_refused(
+    state,
+    "share with Dove and Eagle",
+    "Share what, and with whom? Try \"share yam with Dove\".",
+  )
+}
