@@ -21,6 +21,7 @@
 10. A bird is tipsy only from wine that I shared with it, and for one answer only.
 11. Apart from `help`, no rule of wine touches a game in which I share none.
 12. If the hint tells me to suggest my name, its question wins when I type it as my first move.
+13. A gift goes only to the one bird that my line names.
 
 ## Other rules
 The game's `help` gives the thresholds, the points and what each command costs.
@@ -56,6 +57,7 @@ The game's `help` gives the thresholds, the points and what each command costs.
 - In a question, the shady seat, chair or "one" is the mat, and the carved one is the stool. One
   about a seat or a chair that doesn't say which is refused, even if only one is free.
 - "Give me…" is a request and not a gift, and "Listen…" is a question if it names a thing.
+- A gift of a dish that names two or more different birds is refused. "Eagle's" counts as one.
 - A shared portion is a gift from what you won. It scores nothing, and never returns to the table.
 - Shared wine calms like any gift, and makes the bird tipsy, which is said each time. Its next
   answer is "merry with wine", and can win by a way of asking that has already won. That win alarms

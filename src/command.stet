@@ -15,9 +15,9 @@ pub type Command =
   | help
   | leave
 
-pub type Incomplete = share_with_whom | listen_to_whom
+pub type Incomplete = share_with_whom | share_with_which | listen_to_whom
 
-pub spec fn names_only(said: [Text], bird: Bird) -> Bool {
+spec fn names_only(said: [Text], bird: Bird) -> Bool {
   every each: Bird { said.has(each.name) == (each == bird) }
 }
 
@@ -33,11 +33,7 @@ pub fn read(line: Str, name: Phrase) -> Command {
   is_question = said.size > 1 and line.has('?')
   verb = if is_question { "" } else { said.first() else "" }
   match verb {
-    "share" | "give" if not said.any(word => words.is_among(word, "me us")) => {
-      bird = question.bird_in(said) else fail Incomplete.share_with_whom
-      dish = question.item_in(said) catch :no_item { fail Incomplete.share_with_whom }
-      :share(dish, bird)
-    }
+    "share" | "give" if not said.any(word => words.is_among(word, "me us")) => read_gift(said)
     "listen" if question.items_in(said).is_empty() =>
       :listen(question.bird_in(said) else fail Incomplete.listen_to_whom)
     "table" | "look" => :see_table
@@ -51,6 +47,29 @@ pub fn read(line: Str, name: Phrase) -> Command {
       :ask(Question { ..asked, bird: called_host(line) else asked.bird })
     }
   }
+}
+
+fn read_gift(said: [Text]) -> Command {
+  claim if succeeds {
+    result is :share(dish, bird) and (dish.kind != :dish or names_only(said, bird))
+  }
+
+  has_dish = question.items_in(said).any(item => item.kind == :dish)
+  if has_dish and names_several_birds(said) { fail Incomplete.share_with_which }
+  bird = question.bird_in(said) else fail Incomplete.share_with_whom
+  dish = question.item_in(said) catch :no_item { fail Incomplete.share_with_whom }
+  :share(dish, bird)
+}
+
+// "Eagle's wine" names Eagle too.
+fn names_several_birds(said: [Text]) -> Bool {
+  claim if not result {
+    every one: Bird, other: Bird {
+      if said.has(one.name) and said.has(other.name) { one == other }
+    }
+  }
+
+  Bird.all.count(bird => said.has(bird.name) or said.has("{bird.name}'s")) > 1
 }
 
 // Whether the line ends a whole season, where "leave" only ends one feast.

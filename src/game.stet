@@ -360,7 +360,9 @@ pub fn Game.share(edit self, dish: Item, bird: Bird) -> Bool {
   }
 
   // No other bird is calmed by it.
-  claim every other: Bird { other == bird or @flock.of(other) == (old self).flock.of(other) }
+  claim every other: Bird {
+    other == bird or @flock.of(other) == (old self).flock.of(other)
+  }
 
   if dish.kind != :dish { fail Refusal.not_food(dish) }
   if @feast.held(dish) == 0 { fail Refusal.not_yours(dish) }

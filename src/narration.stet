@@ -144,6 +144,7 @@ pub fn refusal(reason: Refusal) -> Text {
 pub fn incomplete(reason: command.Incomplete) -> Text {
   match reason {
     :share_with_whom => "Share what, and with whom? Try \"share yam with Dove\"."
+    :share_with_which => "One bird at a time. Try \"share yam with Dove\"."
     :listen_to_whom => "Listen to whom? Try \"listen to Weaver\"."
   }
 }
