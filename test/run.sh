@@ -30,6 +30,16 @@ expect_text 'Everybody scores 0.'
 } | "$PROGRAM" --seed 1 > out
 expect_text 'Nobody scores 4.'
 
+# Lines of a megabyte are refused for their last words, and cost nothing.
+filler=$(yes 'well' | head -n 200000 | tr '\n' ' ')
+printf '%s\n' "The $filler guest'll come" 'Nobody' "May I have $filler water?" \
+  "May I have $filler a seat?" "share wine with Dove $filler and Eagle" | "$PROGRAM" --seed 1 > out
+expect_text 'No host would say that by accident.'
+expect_text "That isn't on the table."
+expect_text 'Which seat:'
+expect_text 'One bird at a time.'
+[ "$(grep -cF '[12 turns' out)" = 4 ]
+
 # A name of ten thousand words.
 name="the $(yes 'very' | head -n 10000 | tr '\n' ' ') hungry guest"
 printf '%s\n' "$name" "Dove, is the fish for $name?" | "$PROGRAM" --seed 1 > out
