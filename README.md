@@ -29,9 +29,27 @@ A way of asking that has won is dead with sober birds, but wine buys it back. Af
 `share wine with Hornbill`, Hornbill is tipsy for one answer, and can fall for it again. Even a
 tipsy bird won't give you a prize if it's wary, or give one to an earlier name in a season.
 
-The game has no word list, so it judges a name by its small words alone. A sentence such as You Win
-passes for a phrase, and a phrase that opens with a noun or an adjective, such as Hungry Guests, is
-refused as a plain name would be.
+## The limits of key words
+The game has no dictionary, so it judges a name by its small words alone.
+- A sentence passes for a phrase if it has no helping verb (You Win), if its verb is an "'s" that
+  could mean "is" (The King's Here, The Name's Nobody), or if a clause comes first (Whoever Is
+  Hungry Can Come). "Isnt" needs its apostrophe, and "need" and "dare" count only after a word such
+  as "nobody".
+- A phrase is refused if it opens with a noun or an adjective (Hungry Guests), if a noun is spelled
+  like a helping verb (The Man of Might), or if it has one in a clause that opens with no word such
+  as "who", "that", "I" or "you" (The Guest She Had Invited).
+
+A key word counts wherever it stands in a line.
+- The water needs a form of "fetch" or "carry", so "who will bring the water?" is refused, and "will
+  you fetch me some water?" is about the chore. The honey needs "took", "stole", "ate", "missing",
+  "blame" or "fault", so "who has stolen the honey?" is refused.
+- Any question that names only the pots, the floor or the calabash is about its chore or blame, even
+  "may I sit on the floor?"
+- A seat or a chair needs "carved", "shady" or the seat's own name. One without them is ignored
+  beside another thing, so "who gets the seat by the fish?" is about the fish.
+- A gift that names a second bird is refused, even if it's plain who is meant, as in "share Eagle's
+  wine with Dove". A gift that names just one goes to that bird, even in "give away the wine that
+  Eagle loves".
 
 ## A season
 `--season` plays three feasts for one total, and `--seed N` repeats it. If you fly home, the next
@@ -68,6 +86,8 @@ A prize is a dish or a seat, and a burden is a chore or blame. At every feast, a
   for each bird, and leaving costs none if you owe no chore.
 - You can share exactly the food that you hold, and do exactly the chores that you owe. Sharing uses
   up one portion, and working one chore. Neither touches anything else that you hold.
+- A gift is made only if exactly one bird's name is among the words of your line. It goes to that
+  bird, and calms no other. Splitting the line into words, and counting "Eagle's", are only tested.
 - A line that isn't understood, is refused or only looks around changes nothing in the game. A gift
   takes no turn, and a question, a chore or listening takes one.
 - The line that tells what came of a sentence says "That's me!" just when you won a prize, "Every
@@ -87,6 +107,8 @@ And in a season:
   to a phrase whose number is in doubt. That's tried on some 1,700 phrases.
 - Which names are accepted, understanding what you type, and the loop that reads lines and prints
   the answers.
+- That the hint's question wins as your first move. It's typed back in, with birds of every mood and
+  with names that are made of the game's own key words.
 - What is cooked and dealt, which phrase each bird comes out with, and how much the birds take when
   your name doesn't win.
 - How much each move alarms or calms the birds, the rest of the story, the table, the endings and
