@@ -116,7 +116,7 @@ fn Referee.follow_question(
   is_tipsy = replace(edit @has_drunk[Int(host)], false)
   expect printed.contains("{host.label}, merry with wine: \"") == is_tipsy
 
-  // A tipsy bird says the first words that come, unless they would break rule 4 or rule 7.
+  // A tipsy bird says the first words that come, unless they would break rule 4 of NOTES.md.
   is_wary = @wariness[Int(host)] >= 4
   is_guarded = if is_tipsy {
     is_wary and is_said_of(@name, item, offhand)
