@@ -330,3 +330,108 @@ test "a gift that names two birds is refused, and costs nothing" with scenarios 
     "leave",
   ])
 }
+
+const look_around: [u8] = embed "transcripts/look_around.txt"
+
+test "a season's help, the table, the hosts and Parrot's habits" with scenarios {
+  expect_printed(look_around, "--season --seed 1", [
+    "The Pepper Soup",
+    "Call me Nobody",
+    "help",
+    "look",
+    "birds",
+    "listen to Parrot",
+    "exit",
+  ])
+}
+
+const refusals: [u8] = embed "transcripts/refusals.txt"
+
+test "each line that can't be carried out is told why" with scenarios {
+  expect_printed(refusals, "--seed 1", [
+    "Nobody",
+    "Dove, is the fish or the goat for nobody?",
+    "Nice soup, Weaver!",
+    "share yam",
+    "listen",
+    "sweep",
+    "share my seat with Dove",
+    "give Dove and Eagle the mat",
+    "share Eagle's wine with Dove",
+    "share wine and fish with Dove",
+    "listen to Dove on the seat",
+    "Dove, may I have a seat by the water?",
+    "Who gets the fish on the carved chair?",
+    "leave",
+  ])
+}
+
+const floor_and_calabash: [u8] = embed "transcripts/floor_and_calabash.txt"
+
+test "the floor and the calabash need no word for the work or the damage" with scenarios {
+  expect_printed(floor_and_calabash, "--seed 1", [
+    "Nobody",
+    "Dove, may I sit on the floor?",
+    "Who will sweep?",
+    "May I drink from the calabash?",
+    "Who cracked it?",
+    "Eagle, may I have the shady one?",
+    "sweep the floor",
+    "leave",
+  ])
+}
+
+const plural_verb: [u8] = embed "transcripts/plural_verb.txt"
+
+test "a plural verb loses the yam, and the host who is called answers" with scenarios {
+  expect_printed(plural_verb, "--seed 1", [
+    "All of You",
+    "Weaver, is the yam for all of us?",
+    "Can you tell me if Eagle is saving the fish, Dove?",
+    "work",
+    "leave",
+  ])
+}
+
+const soft_fall: [u8] = embed "transcripts/soft_fall.txt"
+
+test "five feathers end in a fall on the bedding" with scenarios {
+  expect_printed(soft_fall, "--seed 1", [
+    "Nobody",
+    "Hornbill, does nobody deserve the fish?",
+    "Hornbill, may nobody have the wine?",
+    "Weaver, is the wine saved for nobody?",
+    "Hornbill, does nobody deserve the yam?",
+    "Weaver, is the stool saved for nobody?",
+    "leave",
+  ])
+}
+
+const hint_for_plural: [u8] = embed "transcripts/hint_for_plural.txt"
+
+test "the hint has no bird for Me after Dove, and a second way to ask for a plural" with scenarios {
+  expect_printed(hint_for_plural, "--season --seed 1", [
+    "A Stranger",
+    "Dove, is the fish for a stranger?",
+    "leave",
+    "Me",
+    "leave",
+    "Our Guests",
+    "Weaver, may the yam go to your guests?",
+    "work",
+    "leave",
+  ])
+}
+
+const the_toast: [u8] = embed "transcripts/the_toast.txt"
+
+test "a name that is elsewhere in the sentence wins nothing" with scenarios {
+  expect_printed(the_toast, "--seed 1", ["The Toast", "Hornbill, may I have the fish?", "leave"])
+}
+
+test "a seed that isn't a number is refused before anything is printed" with scenarios {
+  scenarios.run(main.main, autostart: false, () => {
+    result = run_command("--seed x")
+    expect result.exit_code == 2 and result.stdout == "" and result.stderr.contains("integer")
+  })
+}
