@@ -1,24 +1,13 @@
 // These tests play the real program on a simulated machine.
 import random
-import server/scenarios { run_command }
+import server/scenarios
 import ./echo
 import ./english
 import ./hosts { Bird }
 import ./referee { Move, Referee }
 import ./sentence { Angle }
+import ./terminal { season_transcript, transcript }
 import ./words
-
-// Plays the lines, and returns what was printed, with its wrapping undone.
-fn transcript(lines: [Str], seed: Int = 1, options: Str = "") -> Text {
-  var printed = ""
-  scenarios.run(main, autostart: false, () => {
-    result = run_command("--seed {seed}{options}", input: lines.join("\n"))
-    expect result.exit_code == 0 and result.stderr == ""
-    printed = result.stdout.words().list().join(" ")
-  })
-
-  printed
-}
 
 test "the game asks again until the name is an ordinary phrase" with scenarios {
   printed = transcript(["Bob", "ALL of you!"])
@@ -131,8 +120,6 @@ test "any line gets an answer, under any name" (name: Text, opener: Bool, lines:
     expect not response.is_empty() and not response.has(0x1b)
   }
 }
-
-fn season_transcript(lines: [Str], seed: Int = 1) -> Text { transcript(lines, seed, " --season") }
 
 test "a season has the tables and favorites of three seeds in a row" with scenarios {
   seeds = each([1, 2, 3], [-1, 0, 1], [Int.max_value(), Int.min_value(), Int.min_value() + 1])

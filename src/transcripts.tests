@@ -1,13 +1,9 @@
 // Whole games that the owner wrote out, compared byte for byte with what the program prints.
-import server/scenarios { run_command }
-import ./main
+import server/scenarios
+import ./terminal
 
 fn expect_printed(expected: [u8], args: Str, lines: [Str]) {
-  scenarios.run(main.main, autostart: false, () => {
-    result = run_command(args, input: lines.map(line => "{line}\n").join(""))
-    expect result.exit_code == 0 and result.stderr == ""
-    expect result.stdout == expected.utf8_lossy()
-  })
+  expect terminal.printed(args, lines.map(line => "{line}\n").join("")) == expected.utf8_lossy()
 }
 
 const one_feast: [u8] = embed "transcripts/one_feast.txt"
@@ -430,8 +426,6 @@ test "a name that is elsewhere in the sentence wins nothing" with scenarios {
 }
 
 test "a seed that isn't a number is refused before anything is printed" with scenarios {
-  scenarios.run(main.main, autostart: false, () => {
-    result = run_command("--seed x")
-    expect result.exit_code == 2 and result.stdout == "" and result.stderr.contains("integer")
-  })
+  result = terminal.run("--seed x", input: "")
+  expect result.exit_code == 2 and result.stdout == "" and result.stderr.contains("integer")
 }
