@@ -4,7 +4,8 @@ import server/scenarios
 import ./echo
 import ./english
 import ./hosts { Bird }
-import ./referee { Move, Referee }
+import ./moves { Move }
+import ./referee { Referee }
 import ./sentence { Angle }
 import ./terminal { season_transcript, transcript }
 import ./words

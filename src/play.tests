@@ -6,6 +6,7 @@ import ./feast { Item }
 import ./game { Game }
 import ./homecoming
 import ./hosts { Bird }
+import ./moves { Move }
 import ./phrase
 import ./question { Question }
 import ./sentence { Angle }
@@ -87,16 +88,17 @@ test "greed breaks the shell" {
   expect outcome("nobody", each(0..4), is_careful: false) == (:hard_fall, 0)
 }
 
-type Move = ask(Bird, Item, Angle, is_leading: Bool) | share(Item, Bird) | work
-
 // This judges by the printed words, and knows nothing of how a sentence is built.
 test "in any game, gains follow from what was said, and feathers from suspicion" (
   name: Name,
   seed: u8,
-  moves: List<Move>,
+  pairs: List<(Move, Move)>,
 ) {
   var state = Game.new(phrase.of(name.text), deal.from_seed(seed))
-  for move in moves {
+
+  // Only half the kinds of move can change what he holds, so they're drawn two at a time.
+  moves = pairs.flat_map(((first, second)) => [first, second])
+  for move in moves.filter(each => each is not :listen(_) | :look | :mumble) {
     if state.is_over() { break }
     before = copy state
     speech = make(edit state, move) catch _ {
@@ -123,15 +125,12 @@ test "in any game, gains follow from what was said, and feathers from suspicion"
 
 // Types the move as a player would, and returns what the host says, if anything.
 fn make(edit state: Game, move: Move) -> Text {
-  match move {
-    :ask(bird, item, angle, is_leading) => {
-      offer = if is_leading { echo.turned_around(state.name).words.join(" ") } else { "" }
-      line = "{bird.label}, {sentence.fill(angle.asks, item)} {offer}?"
-      :ask(asked) = command.read(line, state.name) else panic("that was a question")
-      return state.ask(asked).reply.text()
-    }
-    :share(dish, bird) => _ = state.share(dish, bird)
-    :work => _ = state.work(none)
+  offer = echo.turned_around(state.name).words.join(" ")
+  match (move, command.read(move.line(offer), state.name)) {
+    (:ask(_, _, _, _), :ask(asked)) => return state.ask(asked).reply.text()
+    (:share(_, _), :share(dish, bird)) => _ = state.share(dish, bird)
+    (:work, :work(chore)) => _ = state.work(chore)
+    else => panic("the line was taken for another kind of move")
   }
 
   ""
