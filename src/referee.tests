@@ -1,5 +1,6 @@
 // A plain model of a game. It hears only what the hosts are printed as saying, keeps its own books
 // by NOTES.md and the help, and expects all else that is printed to agree with them.
+// random_games.tests plays the games that it follows.
 import ./deal { Deal }
 import ./feast { Item }
 import ./hosts { Bird }
