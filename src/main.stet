@@ -98,7 +98,8 @@ spec fn changes_game(move: Command, state: Game) -> Bool {
   }
 }
 
-fn respond(edit state: Game, line: Str, in_season: Bool = false) -> Text? {
+// Makes the move that the line means, or says why not. Returns none if the player leaves.
+pub fn respond(edit state: Game, line: Str, in_season: Bool = false) -> Text? {
   // A line that isn't understood costs nothing, and play goes on.
   claim if command.read(line, old state.name) fails _ {
     identical(state, old state) and result is not none
