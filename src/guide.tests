@@ -1,6 +1,7 @@
 // The welcome's hint is judged by typing it.
 import ./command
 import ./deal
+import ./english
 import ./flock { Flock }
 import ./game { Memory }
 import ./phrase { Phrase }
@@ -15,6 +16,34 @@ fn wins_yam(state: Game, line: Str) -> Bool {
   var tried = copy state
   _ = tried.ask(asked)
   tried.feast.won(:yam) == 6
+}
+
+test "the hint offers the name from the player's side" {
+  state = Game.new(phrase.of("my best friend"), deal.from_seed(1))
+  expect offered_question(state) == "Dove, is the yam for your best friend?"
+}
+
+test "under any sample name, the words that the hint offers are a lead" {
+  for sample in english.samples() {
+    name = naming.read(sample.text)
+    line = "Dove, is the yam for {echo.turned_around(name).words.join(" ")}?"
+    expect wins_yam(Game.new(name, deal.from_seed(1)), line)
+  }
+}
+
+test "the hint leads only a bird that can be led, and wins" {
+  name =
+    phrase.of(each("a stranger", "you", "me", "all of us", "the guest and his wife", "the ibis"))
+  fooled = [Bird.weaver, :dove, :parrot].filter(_ => each(false, true))
+  state = Game.new(name, deal.from_seed(1), Memory { fooled })
+  advice = offered_question(state)
+
+  // Weaver and Parrot would say "I" for "me".
+  expect (advice is none) == (fooled.size == 3 or (name == phrase.of("me") and fooled.has(:dove)))
+  if advice is some(line) {
+    expect not fooled.any(bird => line.contains(bird.label))
+    expect wins_yam(state, line)
+  }
 }
 
 // The first of Dove, Weaver and Parrot who really gives up the yam when the name is suggested.

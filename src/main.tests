@@ -1,7 +1,5 @@
 // These tests play the real program on a simulated machine.
 import server/scenarios
-import ./echo
-import ./english
 import ./hosts { Bird }
 import ./sentence { Angle }
 import ./terminal { season_transcript, transcript }
@@ -52,22 +50,10 @@ test "looking around is free, and listening takes a turn" with scenarios {
   expect printed.contains("[10 turns")
 }
 
-test "the first hint for a name that no host uses is a question that wins" with scenarios {
-  hint = "Dove, is the yam for your best friend?"
-  printed = transcript(["My Best Friend", hint, "table"])
-  expect printed.contains("suggest them: \"{hint}\"")
+test "a suggestion wins, and the table then lists its way of asking" with scenarios {
+  printed = transcript(["My Best Friend", "Dove, is the yam for your best friend?", "table"])
   expect printed.contains("You take the pounded yam: 6 portions.")
   expect printed.contains("Questions that won't win again: Who is it for?")
-}
-
-test "under any sample name, the words that the first hint offers are a lead" {
-  for sample in english.samples() {
-    name = naming.read(sample.text)
-    line = "Dove, is the yam for {echo.turned_around(name).words.join(" ")}?"
-    var state = Game.new(name, deal.from_seed(1))
-    _ = respond(edit state, line)
-    expect state.feast.won(:yam) == 6
-  }
 }
 
 test "a question that names no host goes to Eagle, and then to the last one asked" with scenarios {
@@ -177,22 +163,6 @@ test "the hosts who won't be led again are listed once each, in the hosts' order
   ])
   expect printed.count("Names they know: A Stranger. Won't be led again: Weaver, Dove.") == 2
   expect printed.contains("suggest them: \"Parrot, is the yam for a friend?\"")
-}
-
-test "the first hint leads only a bird that can be led, and wins" {
-  name =
-    phrase.of(each("a stranger", "you", "me", "all of us", "the guest and his wife", "the ibis"))
-  fooled = [Bird.weaver, :dove, :parrot].filter(_ => each(false, true))
-  var state = Game.new(name, deal.from_seed(1), Memory { fooled })
-  advice = guide.welcome(state).cut_text("suggest them: \"").1.map(rest => Text(rest.cut('"').0))
-
-  // Weaver and Parrot would say "I" for "me".
-  expect (advice is none) == (fooled.size == 3 or (name == phrase.of("me") and fooled.has(:dove)))
-  if advice is some(line) {
-    expect not fooled.any(bird => line.contains(bird.label))
-    _ = respond(edit state, line)
-    expect state.feast.won(:yam) == 6
-  }
 }
 
 test "at a later feast, a bird answers as it was overheard to, however the first went"
