@@ -1,9 +1,12 @@
 import ./phrase
-import ./sentence { Angle }
+import ./sentence { Angle, prize_angles }
 
-// A bird's answers to the six questions about prizes, and then to those about chores and blame.
-fn answers(dealt: Deal, bird: Bird) -> List<Text> {
-  Angle.all.map(angle => dealt.habits.answer(bird, angle)?.words.join(" ") else "")
+fn answer(dealt: Deal, bird: Bird, angle: Angle) -> Text {
+  dealt.habits.answer(bird, angle)?.words.join(" ") else ""
+}
+
+fn prize_answers(dealt: Deal, bird: Bird) -> List<Text> {
+  prize_angles.map(angle => answer(dealt, bird, angle))
 }
 
 test "a season's first feast is the seed's own" (seed: Int) {
@@ -11,12 +14,15 @@ test "a season's first feast is the seed's own" (seed: Int) {
 }
 
 test "at a later feast, a bird only reorders its answers about prizes" (seed: Int) {
+  usual = from_seed(seed)
   for number in [2, 3] {
     dealt = in_season(seed, number)
     expect dealt == in_season(seed, number)
     for bird in Bird.all {
-      (usual, now) = (answers(from_seed(seed), bird), answers(dealt, bird))
-      expect now[..6].sorted() == usual[..6].sorted() and now[6..] == usual[6..]
+      expect prize_answers(dealt, bird).sorted() == prize_answers(usual, bird).sorted()
+      for angle in [Angle.duty, :fault] {
+        expect answer(dealt, bird, angle) == answer(usual, bird, angle)
+      }
     }
   }
 }
@@ -27,7 +33,7 @@ test "each name that the opening offers can win in three ways at every feast" {
     dealt = in_season(seed, number)
     for text in ["nobody", "everybody", "all of you", "the next guest", "whoever is hungry"] {
       name = phrase.of(text)
-      winning = Angle.all[..6].count(angle => {
+      winning = prize_angles.count(angle => {
         Bird.all.any(bird => {
           dealt.habits.answer(bird, angle) is some(who)
             and sentence.compose(angle, bird.position, :yam, who).fit(name) == :stands
@@ -43,9 +49,9 @@ test "any answer can move to any question, and the two later feasts differ" {
   deals = List.filled_by(100, seed => (in_season(seed, 2), in_season(seed, 3)))
   expect deals.all(((second, third)) => second.habits != third.habits)
   for bird in Bird.all {
-    for answer in answers(from_seed(0), bird)[..6] {
-      for at in 0..6 {
-        expect deals.any(((second, _)) => answers(second, bird)[at] == answer)
+    for usual in prize_answers(from_seed(0), bird) {
+      for angle in prize_angles {
+        expect deals.any(((second, _)) => answer(second, bird, angle) == usual)
       }
     }
   }

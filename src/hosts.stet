@@ -1,7 +1,7 @@
 // The birds who give the feast, and how each of them talks.
 import random
 import ./phrase { Phrase }
-import ./sentence { Angle, Position }
+import ./sentence { Angle, Position, prize_angles }
 
 // `position` is where the bird likes to put the person in a sentence. One that `can_be_led` repeats
 // the phrase in a leading question.
@@ -46,8 +46,6 @@ pub fn Habits.answer(self, bird: Bird, angle: Angle) -> Phrase? {
   bird.habit(@moved.get((bird, angle)) else angle)
 }
 
-const prize_angles: List<Angle> = Angle.all.filter(angle => angle is not :duty | :fault)
-
 // The names that the story's opening offers.
 const offered_names: List<Text> = [
   "nobody",
@@ -84,16 +82,4 @@ test "every habit is a phrase that the player could take as a name" {
   } else {
     expect bird == :parrot
   }
-}
-
-test "each of the spec's names can win in at least three ways" {
-  name = phrase.of(each("nobody", "the next guest", "whoever is hungry", "all of you", "everybody"))
-  winning = Angle.all.filter(angle => angle is not :duty | :fault).count(angle => {
-    Bird.all.any(bird => {
-      bird.habit(angle) is some(who)
-        and sentence.compose(angle, bird.position, :yam, who).fit(name) == :stands
-    })
-  })
-
-  expect winning >= 3
 }

@@ -1,7 +1,7 @@
 // These tests play the real program on a simulated machine.
 import server/scenarios
 import ./hosts { Bird }
-import ./sentence { Angle }
+import ./sentence { prize_angles }
 import ./terminal { season_transcript, transcript }
 import ./words
 
@@ -170,13 +170,13 @@ test "at a later feast, a bird answers as it was overheard to, however the first
   bird = each(Bird.eagle, Bird.hornbill, Bird.weaver, Bird.dove)
   first: List<Str> =
     each(["You", "leave"], ["A Friend", "Dove, is the fish for a friend?", "leave"])
-  questions = Angle.all[..6].map(angle => "{bird.label}, {sentence.fill(angle.asks, :yam)}?")
+  questions = prize_angles.map(angle => "{bird.label}, {sentence.fill(angle.asks, :yam)}?")
   second = ["A Stranger", "listen to {bird.label}", questions.join("\n")].join("\n")
   printed = season_transcript(first + [second[..]], seed: 5)
   (_, some(heard)) = printed.cut_text("answering other guests.") else panic("he listened")
   overheard = heard.split('"').list()
   replies = heard.split_text("{bird.label}: \"").list()[1..]
-  for at, angle in Angle.all[..6] {
+  for at, angle in prize_angles {
     who = deal.in_season(5, 2).habits.answer(bird, angle) else panic("only Parrot has no habits")
     expect words.split(overheard[2 * at + 1]) == who.words
     expect words.has_run(words.split(replies[at].cut('.').0), who.words)

@@ -2,7 +2,7 @@
 import ./feast { Item }
 import ./hosts { Bird }
 import ./phrase { Phrase }
-import ./sentence { Angle }
+import ./sentence { prize_angles }
 import ./words
 
 pub type Unsuitable = not_a_phrase | already_here | already_known
@@ -38,9 +38,7 @@ fn without_introduction(said: [Text]) -> [Text] {
 // The hosts who will say this name of a prize without being led. Shuffling a bird's answers
 // doesn't change that.
 pub fn speakers(name: Phrase) -> List<Bird> {
-  Bird.all.filter(bird => {
-    Angle.all.any(angle => angle is not :duty | :fault and bird.habit(angle) == name)
-  })
+  Bird.all.filter(bird => prize_angles.any(angle => bird.habit(angle) == name))
 }
 
 expect read("My name is EVERYBODY!") == phrase.of("everybody")

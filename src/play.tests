@@ -9,7 +9,7 @@ import ./hosts { Bird }
 import ./moves { Move }
 import ./phrase
 import ./question { Question }
-import ./sentence { Angle }
+import ./sentence { prize_angles }
 import ./words
 
 const prizes: List<Item> = Item.all.filter(item => item.is_prize())
@@ -19,7 +19,7 @@ fn best_question(state: Game, may_lose_feathers: Bool) -> Question? {
   var best: Question? = none, best_value = 0
   for item in prizes.filter(prize => state.feast.left(prize) > 0) {
     for bird in Bird.all {
-      for angle in Angle.all[..6] {
+      for angle in prize_angles {
         for is_leading in [false, true] {
           asked = Question {
             bird,

@@ -1,3 +1,5 @@
+import ./sentence { prize_angles }
+
 fn understood(line: Str) -> Question { read(words.split(line), phrase.of("the next guest")) }
 
 test "a question has a host, an item and an angle" {
@@ -27,7 +29,7 @@ test "each angle can be asked in several ways" {
 }
 
 test "the game's own wording of a question is understood the same way" {
-  (item, angle) = (each(Item.all.filter(item => item.is_prize())), each(Angle.all[..6]))
+  (item, angle) = (each(Item.all.filter(item => item.is_prize())), each(prize_angles))
   expect understood(sentence.fill(angle.asks, item)) == Question { bird: none, item, angle }
 }
 
@@ -69,7 +71,7 @@ test "no courtesy changes a question, wherever it stands and whatever the name" 
     "excuse me",
     "thank you",
   )
-  for angle in Angle.all[..6] {
+  for angle in prize_angles {
     for is_leading in [false, true] {
       asked = "{sentence.fill(angle.asks, :yam)} {if is_leading { offer } else { "" }}"
       offered: Phrase? = if is_leading { phrase.of(name) } else { none }

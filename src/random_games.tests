@@ -7,7 +7,7 @@ import ./hosts { Bird }
 import ./moves { Move }
 import ./phrase
 import ./referee { Referee }
-import ./sentence { Angle }
+import ./sentence { Angle, prize_angles }
 import ./terminal { season_transcript, transcript }
 
 // Plays the moves, has the referee check all that is printed, and returns the ending.
@@ -33,6 +33,8 @@ fn follow_feast(edit judge: Referee, moves: [Move], printed: Str) -> Int {
   judge.follow_ending(ending)
 }
 
+fn random_prize_angle(edit rng: random.Rng) -> Angle { prize_angles[rng.below(prize_angles.size)] }
+
 fn random_move(edit rng: random.Rng) -> Move {
   bird = Bird.all[rng.below(5)]
   item = Item.all[rng.below(12)]
@@ -43,7 +45,7 @@ fn random_move(edit rng: random.Rng) -> Move {
     3 => :mumble
     4..=7 => :share(item, bird)
     else => {
-      angle = sentence.burden_angle(item) else Angle.all[rng.below(6)]
+      angle = sentence.burden_angle(item) else random_prize_angle(edit rng)
       :ask(bird, item, angle, is_leading: rng.below(3) > 0)
     }
   }
@@ -96,7 +98,7 @@ fn random_plan(edit rng: random.Rng) -> List<Move> {
 // Chance seldom wins the wine. This plan asks for it first, and then keeps pouring it and asking
 // the same way.
 fn merry_plan(edit rng: random.Rng) -> List<Move> {
-  angle = Angle.all[rng.below(6)]
+  angle = random_prize_angle(edit rng)
   var moves: List<Move> = [:ask(Bird.all[2 + rng.below(3)], :wine, angle, is_leading: true)]
   for _ in 0..5 {
     bird = Bird.all[rng.below(5)]

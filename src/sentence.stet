@@ -26,6 +26,9 @@ pub fn burden_angle(item: Item) -> Angle? {
   }
 }
 
+// The six ways to ask about a prize.
+pub const prize_angles: List<Angle> = Angle.all.filter(angle => angle is not :duty | :fault)
+
 pub type Position = subject | object
 
 // A sentence that gives `item` to `who`. Its words are `before`, then `who`, then `after`.

@@ -4,6 +4,12 @@ fn say(angle: Angle, position: Position, item: Item, who: Str) -> Sentence {
   compose(angle, position, item, phrase.of(who))
 }
 
+// Other tests loop over this list, so it's written out here.
+test "the six questions about prizes are those that aren't about a burden" {
+  expect prize_angles == [:owner, :permission, :order, :spare, :promise, :merit]
+  expect Set.of(Item.all.filter_map(item => burden_angle(item))) == Set.of([Angle.duty, :fault])
+}
+
 test "a sentence is read as spoken, and with the name substituted" {
   said = say(:permission, :subject, :wine, "nobody")
   expect said.text() == "Nobody may drink the palm wine before the toast."

@@ -8,7 +8,7 @@ import ./hosts { Bird }
 import ./main { respond }
 import ./naming
 import ./phrase
-import ./sentence { Angle }
+import ./sentence { prize_angles }
 
 test "any line gets an answer, under any name" (name: Text, opener: Bool, lines: List<Text>) {
   chosen = naming.read(if opener { "the {name}" } else { name }) catch _ { phrase.of("nobody") }
@@ -42,9 +42,7 @@ fn topic_of(state: Game, line: Str) -> Item? {
 
 // Every way of asking for a prize, with THING for the prize and NAME for the player's name.
 fn requests() -> List<Text> {
-  Angle.all[..6].map(
-    angle => "Dove, {angle.asks.replace("ITEM", "THING").replace("VERB", "have")}?"
-  )
+  prize_angles.map(angle => "Dove, {angle.asks.replace("ITEM", "THING").replace("VERB", "have")}?")
     + [
       "Give me THING next, Dove",
       "Listen, Dove, may I have THING",
