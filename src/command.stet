@@ -1,6 +1,7 @@
 // Works out what the player means by a line.
 import ./feast { Item }
 import ./hosts { Bird }
+import ./mention { NamedBird }
 import ./phrase { Phrase }
 import ./question { Question }
 import ./words
@@ -15,7 +16,9 @@ pub type Command =
   | help
   | leave
 
-pub type Incomplete = share_with_whom | share_with_which | listen_to_whom
+// What's wrong with a command as it was typed. No seat can be shared or done as a chore, so there
+// is no need to ask which one "the seat" is.
+pub type Mistake = share_with_whom | too_many_birds | seat_as_gift | seat_as_chore | listen_to_whom
 
 spec fn names_only(said: [Text], bird: Bird) -> Bool {
   every each: Bird { said.has(each.name) == (each == bird) }
@@ -33,15 +36,15 @@ pub fn read(line: Str, name: Phrase) -> Command {
   is_question = said.size > 1 and line.has('?')
   verb = if is_question { "" } else { said.first() else "" }
   match verb {
-    "share" | "give" if not said.any(word => words.is_among(word, "me us")) => read_gift(said)
-    "listen" if question.items_in(said).is_empty() =>
-      :listen(question.bird_in(said) else fail Incomplete.listen_to_whom)
+    "share" | "give" if not words.has_any(said, "me us") => read_gift(said)
+    "listen" if mention.items(said).is_empty() and not mention.has_seat_word(said) =>
+      :listen(mention.first_bird(mention.birds(said)) else fail Mistake.listen_to_whom)
     "table" | "look" => :see_table
     "hosts" | "birds" => :see_hosts
     "help" | "" if not is_question => :help
     "leave" | "quit" | "exit" if said.size == 1 => :leave
     "work" if said.size == 1 => :work(none)
-    "work" | "wash" | "fetch" | "sweep" => :work(question.item_in(said))
+    "work" | "wash" | "fetch" | "sweep" => :work(read_chore(said))
     else => {
       asked = question.read(said, name)
       :ask(Question { ..asked, bird: called_host(line) else asked.bird })
@@ -54,22 +57,23 @@ fn read_gift(said: [Text]) -> Command {
     result is :share(dish, bird) and (dish.kind != :dish or names_only(said, bird))
   }
 
-  has_dish = question.items_in(said).any(item => item.kind == :dish)
-  if has_dish and names_several_birds(said) { fail Incomplete.share_with_which }
-  bird = question.bird_in(said) else fail Incomplete.share_with_whom
-  dish = question.item_in(said) catch :no_item { fail Incomplete.share_with_whom }
-  :share(dish, bird)
-}
-
-// "Eagle's wine" names Eagle too.
-fn names_several_birds(said: [Text]) -> Bool {
-  claim if not result {
-    every one: Bird, other: Bird {
-      if said.has(one.name) and said.has(other.name) { one == other }
-    }
+  (birds, items) = (mention.birds(said), mention.items(said))
+  if items.any(item => item.kind == :dish) and are_several(birds) { fail Mistake.too_many_birds }
+  bird = mention.first_bird(birds) else fail Mistake.share_with_whom
+  if items.is_empty() {
+    fail if mention.has_seat_word(said) { Mistake.seat_as_gift } else { Mistake.share_with_whom }
   }
 
-  Bird.all.count(bird => said.has(bird.name) or said.has("{bird.name}'s")) > 1
+  :share(question.only_item(items), bird)
+}
+
+// Whether they aren't all the same bird.
+fn are_several(named: [NamedBird]) -> Bool { named.any(each => each.bird != named[0].bird) }
+
+fn read_chore(said: [Text]) -> Item {
+  items = mention.items(said)
+  if items.is_empty() and mention.has_seat_word(said) { fail Mistake.seat_as_chore }
+  question.only_item(items)
 }
 
 // Whether the line ends a whole season, where "leave" only ends one feast.

@@ -4,7 +4,7 @@ fn meant(line: Str) -> Command { read(line, phrase.of("nobody")) }
 
 test "a command is known by its first word" {
   expect meant("Give Dove some yam") == :share(:yam, :dove)
-  expect meant(each("share the soup", "give Dove")) fails Incomplete.share_with_whom
+  expect meant(each("share the soup", "give Dove")) fails Mistake.share_with_whom
   expect meant("work") == :work(none)
   expect meant("Leave.") == :leave
   expect meant("listen to Eagle") == :listen(:eagle)

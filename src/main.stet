@@ -143,7 +143,7 @@ pub fn respond(edit state: Game, line: Str, in_season: Bool = false) -> Text? {
 
   perform(edit state, command.read(line, state.name), in_season) catch e {
     match e {
-      command.Incomplete(reason) => narration.incomplete(reason)
+      command.Mistake(reason) => narration.mistake(reason)
       question.Unclear(reason) => narration.unclear(reason)
       game.Refusal(reason) => narration.refusal(reason)
     }

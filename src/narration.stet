@@ -127,6 +127,9 @@ pub fn status(state: Game) -> Text {
   "[{turns}, {feathers} | {birds.join(", ")}]"
 }
 
+const only_food = "Only food and drink can be shared."
+const no_such_chore = "You owe no such chore, and it isn't like you to volunteer."
+
 pub fn refusal(reason: Refusal) -> Text {
   match reason {
     :already_settled(item) => match item.kind {
@@ -135,16 +138,18 @@ pub fn refusal(reason: Refusal) -> Text {
       :chore => "It's already settled who will {item.label}."
       :mishap => "The blame for {item.label} has already been laid."
     }
-    :not_food(_) => "Only food and drink can be shared."
+    :not_food(_) => only_food
     :not_yours(item) => "You have none of {item.label} to give."
-    :no_chore => "You owe no such chore, and it isn't like you to volunteer."
+    :no_chore => no_such_chore
   }
 }
 
-pub fn incomplete(reason: command.Incomplete) -> Text {
+pub fn mistake(reason: command.Mistake) -> Text {
   match reason {
     :share_with_whom => "Share what, and with whom? Try \"share yam with Dove\"."
-    :share_with_which => "One bird at a time. Try \"share yam with Dove\"."
+    :too_many_birds => "One bird at a time. Try \"share yam with Dove\"."
+    :seat_as_gift => only_food
+    :seat_as_chore => no_such_chore
     :listen_to_whom => "Listen to whom? Try \"listen to Weaver\"."
   }
 }

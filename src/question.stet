@@ -2,9 +2,10 @@
 import ./echo
 import ./feast { Item }
 import ./hosts { Bird }
+import ./mention
 import ./phrase { Phrase }
 import ./sentence { Angle }
-import ./words { is_among }
+import ./words { has_any }
 
 // `bird` is none if the question names no host. `offered` is what a leading question invites the
 // host to say.
@@ -25,22 +26,6 @@ const cues: List<(Angle, Text)> = [
   ),
 ]
 
-// A guest might want some water or honey for himself. It takes one of these words to show that he
-// means the chore or the theft.
-table burden_cues(item: Item) -> Str? {
-  :water => "fetch fetches fetched fetching carry carries carried carrying"
-  :honey => "took stole ate missing blame fault"
-  else   => none
-}
-
-const any_seat = "seat seats chair chairs"
-
-table seat_described(word: Str) -> Item? {
-  "carved" => :stool
-  "shady"  => :mat
-  else     => none
-}
-
 pub fn read(line: [Text], name: Phrase) -> Question {
   // "Can you tell me" doesn't offer the name You. But a longer name may have such words in it.
   said = if name.words.size == 1 { without_courtesy(line) } else { copy line }
@@ -52,49 +37,54 @@ pub fn read(line: [Text], name: Phrase) -> Question {
 }
 
 fn read_plain(said: [Text]) -> Question {
-  item = topic_in(said)
+  item = topic(said)
   angle = sentence.burden_angle(item)
     else angle_in(without_courtesy(said))
     else fail Unclear.no_angle(item)
-  Question { bird: bird_in(said), item, angle }
+  Question { bird: mention.first_bird(mention.birds(said)), item, angle }
 }
 
-// What a question is about.
-fn topic_in(said: [Text]) -> Item {
-  var items = named_in(said)
-  has_seat = has_any(said, any_seat)
+// The one thing that a question is about.
+fn topic(said: [Text]) -> Item {
+  has_seat_word = mention.has_seat_word(said)
+  items = with_described_seats(mention.items(said), said, has_seat_word)
+  if items.any(item => can_be_topic(item, said)) { return only_item(items) }
 
-  // "The carved one" is a seat too, but "the carved goat" isn't.
-  if has_seat or (items.is_empty() and said.has("one")) {
-    described = said.filter_map(word => seat_described(word))
-    items = Item.all.filter(item => items.has(item) or described.has(item))
-  }
-
-  // "A seat by the water" is only about a seat.
-  if has_seat and items.all(item => lacks_cue(item, said)) { fail Unclear.which_seat }
-  item = only_one(items)
-  if lacks_cue(item, said) { fail Unclear.not_on_table }
-  item
+  // Nothing that it names will do, so say what's missing. "A seat by the water" is about a seat.
+  if has_seat_word { fail Unclear.which_seat }
+  if items.size == 1 { fail Unclear.not_on_table }
+  only_item(items)
 }
 
-fn lacks_cue(item: Item, said: [Text]) -> Bool {
-  burden_cues(item) is some(needed) and not has_any(said, needed)
+table seat_described(word: Str) -> Item? {
+  "carved" => :stool
+  "shady"  => :mat
+  else     => none
 }
 
-// The first host that is named.
-pub fn bird_in(said: [Text]) -> Bird? { said.filter_map(word => Bird.from_name(word)).first() }
-
-fn named_in(said: [Text]) -> List<Item> { Item.all.filter(item => has_any(said, item.keywords)) }
-
-// The things in a command. It can do nothing with either seat, so the stool stands for both.
-pub fn items_in(said: [Text]) -> List<Item> {
-  named = named_in(said)
-  if named.is_empty() and has_any(said, any_seat) { [:stool] } else { named }
+// "The carved chair" and "the carved one" are the stool, but "the carved goat" is only the goat.
+fn with_described_seats(take items: List<Item>, said: [Text], has_seat_word: Bool) -> List<Item> {
+  speaks_of_seat = has_seat_word or (items.is_empty() and said.has("one"))
+  if not speaks_of_seat { return items }
+  described = said.filter_map(word => seat_described(word))
+  Item.all.filter(item => items.has(item) or described.has(item))
 }
 
-pub fn item_in(said: [Text]) -> Item { only_one(items_in(said)) }
+// A guest might want some water or honey for himself. It takes one of these words to show that he
+// means the chore or the theft.
+table burden_cues(item: Item) -> Str? {
+  :water => "fetch fetches fetched fetching carry carries carried carrying"
+  :honey => "took stole ate missing blame fault"
+  else   => none
+}
 
-fn only_one(items: [Item]) -> Item {
+fn can_be_topic(item: Item, said: [Text]) -> Bool {
+  needed = burden_cues(item) else return true
+  has_any(said, needed)
+}
+
+// A question or a command deals with one thing at a time.
+pub fn only_item(items: [Item]) -> Item {
   match items {
     [] => fail Unclear.no_item
     [item] => item
@@ -109,8 +99,6 @@ fn angle_in(said: [Text]) -> Angle? {
 
   none
 }
-
-fn has_any(said: [Text], keywords: Str) -> Bool { said.any(word => is_among(word, keywords)) }
 
 // "Can you tell me who the soup is for?" doesn't ask for permission.
 fn without_courtesy(line: [Text]) -> List<Text> {

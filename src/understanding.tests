@@ -133,6 +133,11 @@ test "a described seat along with another thing is one thing too many" {
 test "a command needn't say which seat, since it can do nothing with either" {
   state = after_winning_wine("nobody")
   expect_refused(state, "share my seat with Dove", "Only food and drink can be shared.")
+  expect_refused(
+    state,
+    "wash the chair",
+    "You owe no such chore, and it isn't like you to volunteer.",
+  )
   expect command.read("share wine with Dove on the shady seat", state.name) == :share(:wine, :dove)
 }
 

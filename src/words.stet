@@ -19,6 +19,9 @@ fn is_word_char(char: Char) -> Bool {
 // Whether the word is in a list that is written with spaces, such as "a an the".
 pub fn is_among(word: Str, list: Str) -> Bool { list.words().any(each => each == word) }
 
+// Whether any of the words is in such a list.
+pub fn has_any(said: [Text], list: Str) -> Bool { said.any(word => is_among(word, list)) }
+
 // Whether the run's words appear together and in order.
 pub fn has_run(all: [Text], run: [Text]) -> Bool {
   any at in 0..=all.size - run.size { all[at..at + run.size] == run }
