@@ -15,6 +15,7 @@ pub type Command =
   | see_hosts
   | help
   | leave
+  | quit  // leaves, and ends a season too
 
 // What's wrong with a command as it was typed. No seat can be shared or done as a chore, so there
 // is no need to ask which one "the seat" is.
@@ -33,6 +34,7 @@ pub fn read(line: Str, name: Phrase) -> Command {
   }
 
   said = words.split(line)
+  if is_quit(said) { return :quit }
   is_question = said.size > 1 and line.has('?')
   verb = if is_question { "" } else { said.first() else "" }
   match verb {
@@ -42,7 +44,7 @@ pub fn read(line: Str, name: Phrase) -> Command {
     "table" | "look" => :see_table
     "hosts" | "birds" => :see_hosts
     "help" | "" if not is_question => :help
-    "leave" | "quit" | "exit" if said.size == 1 => :leave
+    "leave" if said.size == 1 => :leave
     "work" if said.size == 1 => :work(none)
     "work" | "wash" | "fetch" | "sweep" => :work(read_chore(said))
     else => {
@@ -76,8 +78,8 @@ fn read_chore(said: [Text]) -> Item {
   question.only_item(items)
 }
 
-// Whether the line ends a whole season, where "leave" only ends one feast.
-pub fn is_quit(line: Str) -> Bool { words.split(line) is ["quit" | "exit"] }
+// This is the one command that can be typed in place of a name.
+pub fn is_quit(said: [Text]) -> Bool { said is ["quit" | "exit"] }
 
 const pauses = ascii_set(",.;:!?")
 

@@ -17,7 +17,7 @@ test "a question mark makes a question" {
 }
 
 test "each other word for a command does the same" {
-  expect meant(each("quit", "exit")) == :leave
+  expect meant(each("quit", "exit")) == :quit
   expect meant(each("table", "look")) == :see_table
   expect meant(each("hosts", "birds")) == :see_hosts
   expect meant("wash") == :work(:pots) and meant("fetch the water") == :work(:water)
@@ -25,8 +25,9 @@ test "each other word for a command does the same" {
 
 test "quit and exit end a season, and no other way of leaving does" {
   line = each("quit", "EXIT.", "quit?")
-  expect is_quit(line) and meant(line) == :leave
-  expect not is_quit(each("leave", "", "quit the soup, Dove"))
+  expect is_quit(words.split(line)) and meant(line) == :quit
+  other = each("leave", "", "quit the soup, Dove")
+  expect not is_quit(words.split(other)) and understood(other) != :quit
 }
 
 test "a line that only begins with a word for leaving doesn't end the feast" {

@@ -15,6 +15,7 @@ import ./narration
 import ./phrase { Phrase }
 import ./question
 import ./season { Season }
+import ./words
 
 // Take a name that is also an ordinary phrase, and talk your way through a feast.
 data Options {
@@ -58,7 +59,7 @@ fn ask_name(edit input: io.Reader, earlier: [Phrase]) -> Phrase? {
   loop {
     show("\nWhat is your name?")
     line = (try input.read_line()).utf8_lossy()
-    if not earlier.is_empty() and command.is_quit(line) { return none }
+    if not earlier.is_empty() and command.is_quit(words.split(line)) { return none }
     return naming.read(line, earlier) catch reason {
       show(guide.unsuitable(reason))
       continue
@@ -66,13 +67,15 @@ fn ask_name(edit input: io.Reader, earlier: [Phrase]) -> Phrase? {
   }
 }
 
-// Returns none if the player leaves.
-fn perform(edit state: Game, move: Command, in_season: Bool) -> Text? {
+// What comes of a line: the player is told something and plays on, or else the feast ends.
+pub type Response = told(Text) | leave | quit
+
+fn perform(edit state: Game, move: Command, in_season: Bool) -> Response {
   claim if changes_game(move, old state) {
     succeeds and state.turns_left == old state.turns_left - Int(move is not :share(_, _))
   }
 
-  match move {
+  text = match move {
     :ask(asked) => narration.exchange(state.ask(asked))
     :share(dish, bird) => narration.gift(dish, bird, is_favorite: state.share(dish, bird))
     :work(chore) => narration.work(state.work(chore))
@@ -83,8 +86,11 @@ fn perform(edit state: Game, move: Command, in_season: Bool) -> Text? {
     :see_table => guide.table_of(state)
     :see_hosts => guide.hosts_of(state)
     :help => if in_season { "{guide.help()}\n\n{guide.season_help}" } else { guide.help() }
-    :leave => none
+    :leave => return :leave
+    :quit => return :quit
   }
+
+  :told(text)
 }
 
 spec fn changes_game(move: Command, state: Game) -> Bool {
@@ -94,15 +100,15 @@ spec fn changes_game(move: Command, state: Game) -> Bool {
     :work(some(chore)) => state.owes(chore)
     :work(none) => any chore in feast.Item.all { state.owes(chore) }
     :listen(_) => true
-    :see_table | :see_hosts | :help | :leave => false
+    :see_table | :see_hosts | :help | :leave | :quit => false
   }
 }
 
-// Makes the move that the line means, or says why not. Returns none if the player leaves.
-pub fn respond(edit state: Game, line: Str, in_season: Bool = false) -> Text? {
+// Makes the move that the line means, or says why not.
+pub fn respond(edit state: Game, line: Str, in_season: Bool = false) -> Response {
   // A line that isn't understood costs nothing, and play goes on.
   claim if command.read(line, old state.name) fails _ {
-    identical(state, old state) and result is not none
+    identical(state, old state) and result is :told(_)
   }
 
   // Nor does a refused move or a look around. A gift takes no turn, and any other move takes one.
@@ -114,7 +120,10 @@ pub fn respond(edit state: Game, line: Str, in_season: Bool = false) -> Text? {
     }
   }
 
-  claim if command.read(line, old state.name) returns move { (result is none) == (move is :leave) }
+  // Play goes on unless the line says to leave or to quit.
+  claim if command.read(line, old state.name) returns move {
+    (result is :leave) == (move is :leave) and (result is :quit) == (move is :quit)
+  }
 
   // The move that is made is the one that was typed.
   claim if command.read(line, old state.name) returns move {
@@ -142,11 +151,11 @@ pub fn respond(edit state: Game, line: Str, in_season: Bool = false) -> Text? {
   claim flock.reclaims_fairly(old state.flock, state.flock)
 
   perform(edit state, command.read(line, state.name), in_season) catch e {
-    match e {
+    :told(match e {
       command.Mistake(reason) => narration.mistake(reason)
       question.Unclear(reason) => narration.unclear(reason)
       game.Refusal(reason) => narration.refusal(reason)
-    }
+    })
   }
 }
 
@@ -171,12 +180,10 @@ fn attend(
 
     // The end of the input counts as quitting.
     line = input.read_line().map(bytes => bytes.utf8_lossy()) else "quit"
-    response = respond(edit state, line, in_season) else {
-      has_quit = command.is_quit(line)
-      break
-    }
-
-    show(response)
+    response = respond(edit state, line, in_season)
+    has_quit = response is :quit
+    :told(text) = response else break
+    show(text)
   }
 
   departure = state.leave()

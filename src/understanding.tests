@@ -16,7 +16,7 @@ test "any line gets an answer, under any name" (name: Text, opener: Bool, lines:
   expect guide.welcome(state).contains(chosen.title())
   for line in lines {
     if state.is_over() { break }
-    response = respond(edit state, line) else break
+    :told(response) = respond(edit state, line) else break
     expect not response.is_empty() and not response.has(0x1b)
   }
 }
@@ -30,7 +30,7 @@ fn after_winning_wine(name: Str) -> Game {
 
 fn expect_refused(state: Game, line: Str, reason: Str) {
   var tried = copy state
-  expect respond(edit tried, line) == reason
+  expect respond(edit tried, line) == :told(reason)
   expect tried == state
 }
 
