@@ -8,6 +8,10 @@ pub data NamedBird { bird: Bird, is_owner: Bool }
 
 // In the order of the line, and as often as they're named.
 pub fn birds(said: [Text]) -> List<NamedBird> {
+  claim every bird: Bird {
+    result.has(NamedBird { bird, is_owner: false }) == said.has(bird.name)
+  }
+
   said.filter_map(word => {
     if Bird.from_name(word) is some(bird) { return NamedBird { bird, is_owner: false } }
     NamedBird { bird: try Bird.from_name(try word.strip_suffix("'s")), is_owner: true }
