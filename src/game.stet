@@ -1,4 +1,6 @@
 // The state of a game, and the moves that change it. Nothing here reads or prints.
+part ask_rules
+
 import ./deal { Deal }
 import ./feast { Feast, Item }
 import ./flock { Flock }
@@ -120,129 +122,45 @@ pub fn Game.is_over(self) -> Bool { @turns_left == 0 }
 // All the names that he answers to, with the present one last.
 fn Game.names(self) -> List<Phrase> { @memory.names + [@name] }
 
-spec fn Game.comes_with(self, prize: Item, burden: Item) -> Bool {
-  prize.is_prize() and @deal.burdens.get(prize) == burden and @feast.left(burden) > 0
-}
-
+// Has a host answer the question, and settles all that comes of it. ask_rules.stet spells out the
+// rules that its claims name.
 pub fn Game.ask(edit self, asked: Question) -> Exchange {
   require not @is_over()
+
+  // A question is refused, at no cost, just when its item is settled. Any other is answered.
   claim fails == ((old self).feast.left(asked.item) == 0)
   claim if fails { identical(self, old self) }
-
-  // Tortoise gains an open portion exactly when the reply gives its item to one of his names.
-  claim if succeeds {
-    every at, was in (old self).feast.portions {
-      if was.holder is none {
-        (@feast.portions[at].holder == :tortoise) == reading.gives(result.reply, was.item, @names())
-      }
-    }
-  }
-
-  // No prize is ever given to an earlier name, so he wins one only by his present name.
-  claim if succeeds and asked.item.is_prize() {
-    not sentence.any_stands(result.reply.answer, @memory.names)
-  }
-
-  claim if succeeds {
-    every at, was in (old self).feast.portions {
-      if was.holder is none and was.item.is_prize() and @feast.portions[at].holder == :tortoise {
-        result.reply.answer.who == @name and not @memory.names.has(result.reply.answer.who)
-      }
-    }
-  }
-
-  // The readings, from which the story is told, report all that changed hands.
-  claim if succeeds {
-    reading.reports(result.readings, result.reply, @names(), (old self).feast, @feast)
-  }
-
-  claim if succeeds {
-    every heard in result.readings { heard.fit != :stands or heard.portions > 0 }
-  }
-
-  claim if succeeds {
-    every at, was in (old self).feast.portions {
-      if not reading.speaks_of(result.reply, was.item) { @feast.portions[at] == was }
-    }
-  }
-
-  // The reply speaks of what was asked, and then of any open burden that comes with it.
+  claim if succeeds { result.asked == asked }
   claim if succeeds { result.reply.answer.item == asked.item }
-  claim if succeeds {
-    every item: Item {
-      (result.reply.afterthought?.item == item) == (old self).comes_with(asked.item, item)
-    }
-  }
+  claim if succeeds { asked_bird_answers(old self, self, result) }
 
-  // He never wins a prize without the burden that comes with it.
-  claim if succeeds and sentence.name_stands(result.reply.answer, @name) {
-    if result.reply.afterthought is some(more) { sentence.name_stands(more, @name) }
-  }
+  // Only what is said changes hands, and the player is told of it.
+  claim if succeeds { gains_what_is_given(old self, self, result.reply) }
+  claim if succeeds { leaves_other_items(old self, self, result.reply) }
+  claim if succeeds { reports_awards(old self, self, result) }
 
-  // Nor does he escape any other burden that is spoken of his name, or of an earlier one.
-  claim if succeeds {
-    every heard in result.readings {
-      is_his = heard.sentence.who == @name or @memory.names.has(heard.sentence.who)
-      if not heard.sentence.item.is_prize() and is_his { heard.fit == :stands }
-    }
-  }
+  // A prize takes his present name, a bird that isn't wary, and a new way of asking or else wine.
+  claim if succeeds { wins_by_present_name(old self, self, result) }
+  claim if succeeds { gives_earlier_names_no_prize(old self, result) }
+  claim if succeeds { wins_only_by_new_name(old self, self, result.reply.answer) }
+  claim if succeeds { wary_bird_gives_no_prize(old self, self, result.bird) }
+  claim if succeeds { spends_winning_angle(old self, self, result) }
 
-  // The bird who was asked answers, and if it was wary, it gives him no prize.
-  claim if succeeds {
-    result.bird == (asked.bird else old @addressed) and @addressed == result.bird
-  }
+  // A burden comes with its prize, and sticks to any of his names.
+  claim if succeeds { goes_on_to_open_burden(old self, result) }
+  claim if succeeds { burden_follows_prize(old self, self, result.reply) }
+  claim if succeeds { escapes_no_burden(self, result) }
 
-  claim if succeeds and (old self).flock.of(result.bird).wariness >= flock.wary_at {
-    every at, was in (old self).feast.portions {
-      if was.holder is none and was.item.is_prize() { @feast.portions[at].holder != :tortoise }
-    }
-  }
+  // Wine loosens one answer.
+  claim if succeeds { sobers_only_speaker(old self, self, result) }
+  claim if succeeds { tipsy_bird_speaks_offhand(old self, result) }
 
-  // A way of asking that wins a prize is remembered, and never wins another from a sober bird.
-  claim if succeeds
-      and asked.item.is_prize()
-      and reading.gives(result.reply, asked.item, @names()) {
-    @spent_angles.has(asked.angle)
-      and (not (old self).spent_angles.has(asked.angle) or (old self).tipsy.has(result.bird))
-  }
-
-  // Any answer sobers the bird who gives it, and no other.
-  claim if succeeds { result.is_tipsy == (old self).tipsy.has(result.bird) }
-  claim if succeeds {
-    every each: Bird {
-      @tipsy.has(each) == ((old self).tipsy.has(each) and each != result.bird)
-    }
-  }
-
-  // A tipsy bird says the first words that come, unless they would give a prize to an earlier name,
-  // or it's wary and they would give one to his present name.
-  claim if succeeds and result.is_tipsy and asked.item.is_prize() {
-    if (old self).offhand_answer(result.bird, asked) returns offhand {
-      is_wary = (old self).flock.of(result.bird).wariness >= flock.wary_at
-      is_barred = sentence.any_stands(offhand, @memory.names)
-        or (is_wary and sentence.name_stands(offhand, @name))
-      is_barred or result.reply.answer == offhand
-    }
-  }
-
-  // A bird that was fooled at an earlier feast isn't led, and one that is led to a prize is fooled.
-  claim if succeeds {
-    result.is_led
-      == (asked.offered is not none
-        and result.bird.can_be_led
-        and not @memory.fooled.has(result.bird))
-  }
-
-  claim if succeeds {
-    is_won = asked.item.is_prize() and sentence.name_stands(result.reply.answer, @name)
-    @fooled == if result.is_led and is_won { old @fooled + [result.bird] } else { old @fooled }
-  }
+  // A bird that is led to a prize isn't led at a later feast.
+  claim if succeeds { leads_only_unfooled_bird(old self, result) }
+  claim if succeeds { fools_bird_led_to_prize(old self, self, result) }
 
   // It costs at most one of each bird's feathers, and reports just those.
-  claim every each: Bird {
-    @flock.of(each).feathers >= (old self).flock.of(each).feathers - 1
-  }
-
+  claim costs_one_feather_at_most((old self).flock, @flock)
   claim if succeeds {
     lists_lost_feathers(result.reclaimed, (old self).flock, @flock)
   }
