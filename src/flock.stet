@@ -74,7 +74,7 @@ pub fn Flock.alarm(edit self, bird: Bird, amount: Size) -> Bool {
   true
 }
 
-// A bird can't be calmer than it was at the start.
+// Wariness stops at 0, so a bird that arrived with a grudge can end up calmer than it came.
 pub fn Flock.calm(edit self, bird: Bird, amount: Size) {
   edit attitude = @attitudes[Int(bird)]
   attitude.wariness = max(attitude.wariness - amount, 0)

@@ -167,7 +167,7 @@ pub fn Game.ask(edit self, asked: Question) -> Exchange {
 
   if @feast.left(asked.item) == 0 { fail Refusal.already_settled(asked.item) }
   bird = asked.bird else @addressed
-  is_careful = asked.item.is_prize() and @is_on_guard(bird, asked)
+  is_careful = @is_careful(bird, asked)
   reply = @reply(bird, asked, is_careful)
   readings = reading.settle_reply(edit @feast, reply, @names())
   var reclaimed = List<Bird>()
@@ -194,8 +194,10 @@ pub fn Game.ask(edit self, asked: Question) -> Exchange {
   Exchange { bird, asked, is_led, is_careful, is_tipsy, reply, readings, reclaimed }
 }
 
-// Wine makes a bird forget which questions have won, but not its wariness or his earlier names.
-fn Game.is_on_guard(self, bird: Bird, asked: Question) -> Bool {
+// Whether the bird keeps his names out of its answer, which it only does over a prize. Wine makes
+// it forget which questions have won, but not its wariness or his earlier names.
+fn Game.is_careful(self, bird: Bird, asked: Question) -> Bool {
+  if not asked.item.is_prize() { return false }
   @flock.of(bird).mood() != :trusting
     or (@spent_angles.has(asked.angle) and not @tipsy.has(bird))
     or @memory.names.any(known => @offhand_answer(bird, asked).fit(known) == :stands)

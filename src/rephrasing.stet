@@ -1,4 +1,4 @@
-// How a bird on its guard keeps Tortoise's names out of a sentence.
+// How a careful bird keeps Tortoise's names out of a sentence.
 import ./flock { Mood }
 import ./hosts { Bird }
 import ./phrase { Phrase, Sense }
