@@ -4,6 +4,7 @@ import ./echo
 import ./feast { Item }
 import ./flock
 import ./game { Game }
+import ./hint
 import ./homecoming
 import ./hosts { Bird, Habits }
 import ./naming { Unsuitable }
@@ -33,40 +34,28 @@ pub fn welcome(state: Game) -> Text {
 }
 
 fn first_hint(state: Game) -> Text {
-  speakers = naming.speakers(state.name).map(bird => bird.label).join(" and ")
-  hint = if speakers.is_empty() {
-    "No host uses those words, {advice_to_lead(state)} Once they've been said, Parrot may say them again."
-  } else {
-    "On the way up you heard those very words from {speakers}. Now find the questions that bring them out. Ask who a thing is for, who may have it, who is next for it, who deserves it, whether it's taken, or whether any is left: \"Dove, who is the yam for?\""
-  }
-
-  "{hint} Type \"help\" for the rest."
+  speakers = naming.speakers(state.name)
+  start = if speakers.is_empty() { how_to_lead(state) } else { how_to_ask(speakers) }
+  "{start} Type \"help\" for the rest."
 }
 
-// "All of us get the yam" would win nothing, so there is a second way to ask.
-const ways_to_lead: List<(Angle, Text)> = [
-  (:owner, "is the yam for"),
-  (:permission, "may the yam go to"),
-]
+fn how_to_ask(speakers: [Bird]) -> Text {
+  heard_from = speakers.map(bird => bird.label).join(" and ")
+  "On the way up you heard those very words from {heard_from}. Now find the questions that bring them out. Ask who a thing is for, who may have it, who is next for it, who deserves it, whether it's taken, or whether any is left: \"Dove, who is the yam for?\""
+}
 
-// Offers the first question that a trusting bird would answer with the name, where it can stand.
-fn advice_to_lead(state: Game) -> Text {
-  offer = echo.turned_around(state.name).words.join(" ")
-  var has_passed_over = false
-  for bird in [Bird.dove, :weaver, :parrot].filter(each => state.can_lead(each)) {
-    for (angle, asks) in ways_to_lead {
-      answer = sentence.compose(angle, bird.position, :yam, state.name)
-      if answer.fit(state.name) != :stands { continue }
-      if state.flock.of(bird).mood() == :trusting {
-        return "so you'll have to suggest them: \"{bird.label}, {asks} {offer}?\""
-      }
-
-      has_passed_over = true
+fn how_to_lead(state: Game) -> Text {
+  advice: Text = match hint.advice(state) {
+    :try_lead(lead) => {
+      offer = echo.turned_around(state.name).words.join(" ")
+      question = "{lead.bird.label}, {lead.way.asks} {offer}?"
+      "No host uses those words, so you'll have to suggest them: \"{question}\""
     }
+    :all_wary => "No host uses those words, and every bird who would borrow them is wary."
+    :none_can_be_led => "No host uses those words, and none will borrow them from you any more."
   }
 
-  if has_passed_over { return "and every bird who would borrow them is wary." }
-  "and none will borrow them from you any more."
+  "{advice} Once they've been said, Parrot may say them again."
 }
 
 pub fn help() -> Text {
