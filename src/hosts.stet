@@ -1,5 +1,6 @@
 // The birds who give the feast, and how each of them talks.
 import random
+import ./name_grammar
 import ./phrase { Phrase }
 import ./sentence { Angle, Position, prize_angles }
 
@@ -78,7 +79,7 @@ fn Habits.ways_to_hear(self, name: Phrase) -> Int {
 test "every habit is a phrase that the player could take as a name" {
   bird = each(Bird.all)
   if bird.habit(each(Angle.all)) is some(who) {
-    expect who.is_ordinary()
+    expect name_grammar.is_ordinary(who)
   } else {
     expect bird == :parrot
   }

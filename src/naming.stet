@@ -1,6 +1,7 @@
 // Choosing a name.
 import ./feast { Item }
 import ./hosts { Bird }
+import ./name_grammar
 import ./phrase { Phrase }
 import ./sentence { prize_angles }
 import ./words
@@ -14,7 +15,7 @@ pub fn read(line: Str, known: [Phrase] = []) -> Phrase {
   claim if succeeds { not known.has(result) }
 
   name = Phrase { words: copy without_introduction(words.split(line)) }
-  if not name.is_ordinary() { fail Unsuitable.not_a_phrase }
+  if not name_grammar.is_ordinary(name) { fail Unsuitable.not_a_phrase }
 
   // With a name such as The Soup, no question could be about the soup.
   head = name.head()

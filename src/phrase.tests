@@ -1,25 +1,3 @@
-test "ordinary phrases can be names" {
-  text = each(
-    "nobody",
-    "the next guest",
-    "whoever is hungry",
-    "all of you",
-    "everybody",
-    "someone else",
-    "no one",
-    "you",
-    "the one who has no shoes",
-    "whichever guest is last",
-    "a little bird",
-  )
-  expect of(text).is_ordinary()
-}
-
-test "plain names, scraps and whole sentences can't" {
-  text = each("", "bob", "the", "all of", "whoever is", "the the", "nobody is here", "you are it")
-  expect not of(text).is_ordinary()
-}
-
 test "a phrase has a number" {
   expect of(each("all of you", "you", "our guests", "the rest of us", "those who wait")).number()
     == :plural
@@ -35,8 +13,3 @@ test "a phrase has an ordinary sense" {
 
 expect of("all of you").title() == "All of You"
 expect of("the next guest").title() == "The Next Guest"
-
-test "any line can be examined" (line: Text) {
-  name = Phrase { words: words.split(line) }
-  if name.is_ordinary() { expect words.split(name.title()).size == name.words.size }
-}
