@@ -27,7 +27,7 @@ limits within which the game understands a name or a line, and these rules hold 
 
 ### Names
 - A name can stand as the whole subject or object that says who gets something. Part of a longer
-  phrase isn't that ("nobody at all"), and nor is the subject of a plural verb ("all of you get it").
+  phrase isn't that ("nobody at all"), and nor is the subject of a plural verb ("you get it").
 - A name is a phrase for a person that opens with a small word ("the…", "his…", "whoever…",
   "all of…", "nobody"). It's refused if its main noun is taken to be a host or a thing at the feast.
   It's also refused if a verb is found outside a clause: a helping verb ("is", "could", "didn't",
@@ -40,7 +40,8 @@ limits within which the game understands a name or a line, and these rules hold 
   or "?", or else to the first it names. One that names no host goes to the last one asked, and at
   first to Eagle.
 - A question leads whenever it has words that would come back as the name, so "May I have the yam?"
-  leads for a player named You. A listed courtesy, such as "can you tell me", doesn't.
+  leads for a player named You. A listed courtesy, such as "can you tell me", doesn't lead for a
+  name of one word.
 - The words of a suggested name aren't key words, so The Missing Guest doesn't ask about a theft.
 - In a question, the shady seat, chair or "one" is the mat, and the carved one is the stool. One
   about a seat or a chair that doesn't say which is refused, even if only one is free.
@@ -49,26 +50,22 @@ limits within which the game understands a name or a line, and these rules hold 
 ### What the birds say
 - A host makes a phrase the subject of a sentence only if its number is plain, as in "the next
   guest" or "the guest and his wife". Any other is made an object: "The yam is for the ibis".
-- A name takes all that's left of an item. Otherwise the ordinary reading holds: the birds take one
-  portion, or nothing if the sentence meant no one.
-- Five of the seven prizes come with a chore or a mishap, which the host hands to the same person in
-  a second sentence. Each is settled once, and isn't brought up again.
+- A host hands a prize's burden to the same person, in a second sentence. Each burden is settled
+  once, and isn't brought up again.
 - A burden is always worded so that a name can stand in it: "All of you must fetch the water". Birds
   never rephrase to spare you one, and a suspicious bird names your present name for it on purpose.
-- After a way of asking has won, every sober bird rephrases its answer to it, and `table` lists it
-  once.
-- Eagle and Hornbill can't be led. The others answer from their own side: "us" returns as "you".
+- `table` lists a way of asking once, however often it has won.
+- A bird that is led answers from its own side: "us" returns as "you".
 - Parrot repeats what was last said to you, and not what you overhear by listening.
 
 ### Alarms, gifts and going home
 - A win alarms every bird by 1, the speaker by 1 more, and the bird who loves the dish by 2 more.
   Blame alarms every bird by 1. A leading question alarms the bird who is asked by 2. Each chore
   left undone alarms every bird by 2 as you leave.
-- A shared portion is a gift from what you won. It scores nothing, and never returns to the table.
+- A shared portion never returns to the table.
 - Shared wine calms like any gift, and the game says each time that it goes to the bird's head. More
   wine lasts no longer. The next answer is "merry with wine" and sobers the bird, even if it's
   rephrased. A win from it alarms and scores like any other.
-- With too few feathers you fall and keep half your points, or none if Parrot is suspicious.
 - The end of the input counts as leaving.
 
 ### A season

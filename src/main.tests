@@ -197,3 +197,18 @@ test "help tells what wine does, and what it doesn't" with scenarios {
   expect printed.contains("Share the palm wine, and the bird is tipsy until its next answer")
   expect printed.contains("a question that has already won, but it still rephrases if it's wary")
 }
+
+const readme: [u8] = embed "../README.md"
+
+// The indented block of README.md that comes between the two texts, without its indent.
+fn readme_block(before: Str, after: Str) -> Text {
+  page = readme.utf8_lossy()
+  rest = page.cut_text("{before}\n\n").1 else panic("README.md has the text before the block")
+  rest.cut_text("\n\n{after}").0.lines().map(line => "{line.trim_prefix("    ")}\n").join("")
+}
+
+test "the first game in README.md runs as shown" with scenarios {
+  typed = readme_block("go home.", "After its welcome")
+  shown = readme_block("each bird is.", "## How to play")
+  expect terminal.printed("--seed 1", typed).ends_with("for the rest.\n\n{shown}")
+}
